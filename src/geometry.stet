@@ -1,0 +1,51 @@
+// Positions and shapes on the floor plan, in whole centimeters. x grows to the east, and y to the
+// north.
+
+// A plan's numbers stay within this distance of 0, so that no length can overflow.
+pub const max_coordinate = 1_000_000_000
+
+// One more than a plan may give, since tray passes 1 cm outside a forbidden area.
+pub type Coordinate = Int where -max_coordinate - 1 <= it <= max_coordinate + 1
+
+pub data Spot { x: Coordinate, y: Coordinate }
+
+pub Spot is Shown {
+  fn text(self) -> Text { "({@x}, {@y})" }
+}
+
+// The distance along right-angled tray, with nothing in the way.
+pub fn distance(a: Spot, b: Spot) -> Int { (a.x - b.x).abs() + (a.y - b.y).abs() }
+
+// A rectangle, including its edges. A straight piece of tray is one with no width or no height.
+pub data Rect { west: Coordinate, south: Coordinate, east: Coordinate, north: Coordinate }
+  where west <= east and south <= north
+
+// The rectangle that has these opposite corners.
+pub fn Rect.between(a: Spot, b: Spot) -> Rect {
+  Rect { west: min(a.x, b.x), south: min(a.y, b.y), east: max(a.x, b.x), north: max(a.y, b.y) }
+}
+
+pub fn Rect.has(self, spot: Spot) -> Bool {
+  @west <= spot.x <= @east and @south <= spot.y <= @north
+}
+
+pub fn Rect.covers(self, other: Rect) -> Bool {
+  @west <= other.west and other.east <= @east and @south <= other.south and other.north <= @north
+}
+
+pub fn Rect.touches(self, other: Rect) -> Bool {
+  // Rectangles that don't touch have no spot in common.
+  claim every spot: Spot {
+    if @has(spot) and other.has(spot) { result }
+  }
+
+  @west <= other.east and other.west <= @east and @south <= other.north and other.south <= @north
+}
+
+test "a rectangle includes its edges and corners" {
+  room = Rect.between(Spot { x: 5, y: 0 }, Spot { x: 0, y: 5 })
+  expect room.has(Spot { x: 5, y: 5 }) and not room.has(Spot { x: 5, y: 6 })
+  expect room.touches(Rect { west: 5, south: 5, east: 9, north: 5 })
+  expect not room.touches(Rect { west: 6, south: 5, east: 9, north: 5 })
+  expect room.covers(room) and not room.covers(Rect { ..room, east: 6 })
+}

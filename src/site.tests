@@ -1,0 +1,51 @@
+test "every kind of line is read, in any order" {
+  text = """
+    # A hut
+    point 30 -5  pump   #2
+
+    tray 9 4 2 4
+    forbid 8 8 6 7 fuel store
+    floor 40 20 0 -10
+    panel 0 1
+    """
+  expect parse(text) == Site {
+    floors: [Rect { west: 0, south: -10, east: 40, north: 20 }],
+    panel: Spot { x: 0, y: 1 },
+    points: [Point { name: "pump #2", spot: Spot { x: 30, y: -5 } }],
+    forbidden: [
+      ForbiddenArea { name: "fuel store", rect: Rect { west: 6, south: 7, east: 8, north: 8 } },
+    ],
+    trays: [Rect { west: 2, south: 4, east: 9, north: 4 }],
+  }
+}
+
+test "a mistake is reported with its line" {
+  cases: List<(Str, Mistake)> = [
+    ("door 1 2", :unknown_word),
+    ("floor 0 0 5", :bad_floor),
+    ("panel 1 2 3", :bad_panel),
+    ("point 1 2", :bad_point),
+    ("forbid 1 2 3 4", :bad_forbid),
+    ("tray 0 0 0 5 5 5", :bad_tray),
+    ("point 1.5 2 lamp", :bad_number),
+    ("point 1000000001 2 lamp", :bad_number),
+    ("point 1 -9223372036854775808 lamp", :bad_number),
+    ("tray 0 0 1 1", :slanted_tray),
+    ("tray 1 1 1 1", :empty_tray),
+    ("panel 1 1", :second_panel),
+    ("point 2 2 radio", :repeated_name),
+  ]
+  for (line, mistake) in cases {
+    expect parse("floor 0 0 9 9\r\npanel 0 0\n\npoint 1 1 radio\n{line}") fails ParseError.on_line(
+      5,
+      mistake,
+    )
+  }
+}
+
+expect parse("panel 0 0") fails ParseError.no_floor
+expect parse("floor 0 0 1 1") fails ParseError.no_panel
+
+test "a name can't hold a control character" {
+  expect parse("floor 0 0 1 1\npanel 0 0\npoint 1 1 a\u{1b}b").points[0].name == "a\u{fffd}b"
+}
