@@ -16,6 +16,15 @@ pub Spot is Shown {
 // The distance along right-angled tray, with nothing in the way.
 pub fn distance(a: Spot, b: Spot) -> Int { (a.x - b.x).abs() + (a.y - b.y).abs() }
 
+pub type Axis = horizontal | vertical
+
+pub table Direction | axis: Axis  | dx: Int | dy: Int {
+  east              | :horizontal | 1       | 0
+  north             | :vertical   | 0       | 1
+  west              | :horizontal | -1      | 0
+  south             | :vertical   | 0       | -1
+}
+
 // A rectangle, including its edges. A straight piece of tray is one with no width or no height.
 pub data Rect { west: Coordinate, south: Coordinate, east: Coordinate, north: Coordinate }
   where west <= east and south <= north
@@ -23,6 +32,11 @@ pub data Rect { west: Coordinate, south: Coordinate, east: Coordinate, north: Co
 // The rectangle that has these opposite corners.
 pub fn Rect.between(a: Spot, b: Spot) -> Rect {
   Rect { west: min(a.x, b.x), south: min(a.y, b.y), east: max(a.x, b.x), north: max(a.y, b.y) }
+}
+
+// The rectangle that's 1 cm larger on every side.
+pub fn Rect.with_margin(self) -> Rect {
+  Rect { west: @west - 1, south: @south - 1, east: @east + 1, north: @north + 1 }
 }
 
 pub fn Rect.has(self, spot: Spot) -> Bool {
