@@ -5,6 +5,8 @@
 import cli
 import io
 import system
+import ./grid { Grid }
+import ./grow
 import ./site { Site }
 
 // Plans a short network of cable trays from a supply panel to a station's equipment.
@@ -37,7 +39,12 @@ fn report_error(exit_code: u8, message: Str) -> u8 {
 fn main() -> u8 {
   options = cli.read<Options>("trayplan") catch e { return cli.report(e) }
   station = read_site(options.file) catch e { return report_error(2, e.message) }
-  output = station.points.map(point => "{point.name} {point.spot}\n").join("")
+  network = grow.grow(station, Grid.new(station))
+  var output = "New tray: {network.new_length} cm\n"
+  for point in station.points {
+    if network.cable_length(point.spot) is some(cable) { output.add("{point.name}: {cable} cm\n") }
+  }
+
   io.with_stdout(add => add(output)) catch e {
     return report_error(3, "the output is incomplete: {e}")
   }
