@@ -56,6 +56,28 @@ pub fn Rect.touches(self, other: Rect) -> Bool {
   @west <= other.east and other.west <= @east and @south <= other.north and other.south <= @north
 }
 
+// The ends of a straight piece of tray: first the western or southern one, and then the other.
+pub fn Rect.start(self) -> Spot { Spot { x: @west, y: @south } }
+pub fn Rect.end(self) -> Spot { Spot { x: @east, y: @north } }
+
+// The length and the axis of a straight piece of tray.
+pub fn Rect.length(self) -> Int { (@east - @west) + (@north - @south) }
+
+pub fn Rect.axis(self) -> Axis {
+  if @south == @north { :horizontal } else { :vertical }
+}
+
+// Whether a straight piece of tray passes through a spot, or ends there, and goes on in a
+// direction.
+pub fn Rect.leaves(self, spot: Spot, direction: Direction) -> Bool {
+  @has(spot) and match direction {
+    :east => spot.x < @east
+    :north => spot.y < @north
+    :west => spot.x > @west
+    :south => spot.y > @south
+  }
+}
+
 test "a rectangle includes its edges and corners" {
   room = Rect.between(Spot { x: 5, y: 0 }, Spot { x: 0, y: 5 })
   expect room.has(Spot { x: 5, y: 5 }) and not room.has(Spot { x: 5, y: 6 })
