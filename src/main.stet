@@ -6,7 +6,8 @@ import cli
 import io
 import system
 import ./grid { Grid }
-import ./grow
+import ./planner
+import ./report
 import ./site { Site }
 
 // Plans a short network of cable trays from a supply panel to a station's equipment.
@@ -39,15 +40,11 @@ fn report_error(exit_code: u8, message: Str) -> u8 {
 fn main() -> u8 {
   options = cli.read<Options>("trayplan") catch e { return cli.report(e) }
   station = read_site(options.file) catch e { return report_error(2, e.message) }
-  network = grow.grow(station, Grid.new(station))
-  var output = "New tray: {network.new_length} cm\n"
-  for point in station.points {
-    if network.cable_length(point.spot) is some(cable) { output.add("{point.name}: {cable} cm\n") }
-  }
-
+  layout = planner.plan(station, Grid.new(station))
+  output = report.describe(station, layout)
   io.with_stdout(add => add(output)) catch e {
     return report_error(3, "the output is incomplete: {e}")
   }
 
-  0
+  if layout.reaches_every_point() { 0 } else { report_error(1, "some points can't be reached") }
 }

@@ -23,6 +23,15 @@ test "the plan comes from a file or from standard input" with scenarios {
   })
 }
 
+test "a point that can't be reached gives 1, and the rest is still planned" with scenarios {
+  with_tool(() => {
+    run = run_command("", input: "{hut}\npoint 700 200 mast")
+    expect run.exit_code == 1 and run.stderr == "trayplan: some points can't be reached\n"
+    expect run.stdout.contains("heater at (500, 200)  500 cm")
+    expect run.stdout.contains("mast at (700, 200): it is outside the floor")
+  })
+}
+
 test "input that can't be used is refused with 2" with scenarios {
   with_tool(() => {
     expect run_command("x") == refusal("\"x\": no such file or folder")

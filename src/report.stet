@@ -1,0 +1,82 @@
+// The layout and its parts, as text for the electrician.
+import unicode
+import ./geometry { Rect, Spot }
+import ./parts { FittingKind, Parts }
+import ./planner { Cable, Layout }
+import ./site { Site }
+
+pub fn describe(site: Site, layout: Layout) -> Text {
+  sections = [
+    section("New tray", layout.parts.straights.map(run => run_row(run))),
+    section("Existing tray reused", layout.parts.reused.map(run => run_row(run))),
+    section("Fittings", layout.parts.fittings.map(fitting => [
+      "{fitting.kind.name} at {fitting.spot}",
+    ])),
+    section("Parts needed", part_rows(layout)),
+    section("Cables", cable_rows(layout.cables)),
+    section("NOT CONNECTED", unreached_rows(site, layout.cables)),
+  ]
+  sections.filter(text => not text.is_empty()).join("\n")
+}
+
+// Returns nothing if there are no rows. A second column holds numbers, so it's aligned right.
+fn section(title: Str, rows: [List<Text>]) -> Text {
+  if rows.is_empty() { return "" }
+  var text = "{title}\n"
+  for line in unicode.format_table(rows, [:left, :right]).lines() { text.add("  {line}\n") }
+  text
+}
+
+fn centimeters(length: Int) -> Text { "{length.with_commas()} cm" }
+
+fn run_row(run: Rect) -> List<Text> { ["{run.start()} to {run.end()}", centimeters(run.length())] }
+
+fn part_rows(layout: Layout) -> List<List<Text>> {
+  var counts = Map<Int, Int>()
+  for length in layout.parts.straights.map(straight => straight.length()).sorted().reversed() {
+    counts.increment(length)
+  }
+
+  var rows = List<List<Text>>()
+  for length, count in counts { rows.push(["straight, {centimeters(length)}", "{count}"]) }
+  for kind in FittingKind.all {
+    rows.push([kind.name, "{layout.parts.fittings.count(fitting => fitting.kind == kind)}"])
+  }
+
+  rows.push(["new tray in all", centimeters(layout.new_length())])
+  rows
+}
+
+fn cable_rows(cables: [Cable]) -> List<List<Text>> {
+  var rows = List<List<Text>>(), total = 0
+  for cable in cables {
+    length = cable.length else continue
+    rows.push(["{cable.point.name} at {cable.point.spot}", centimeters(length)])
+    total += length
+  }
+
+  rows.push(["cable in all", centimeters(total)])
+  rows
+}
+
+fn unreached_rows(site: Site, cables: [Cable]) -> List<List<Text>> {
+  cables.filter(cable => cable.length is none).map(cable => {
+    ["{cable.point.name} at {cable.point.spot}: {why_unreached(site, cable.point.spot)}"]
+  })
+}
+
+fn why_unreached(site: Site, spot: Spot) -> Text {
+  if obstacle_at(site, spot) is some(obstacle) { return "it is {obstacle}" }
+  if obstacle_at(site, site.panel) is some(obstacle) { return "the panel is {obstacle}" }
+  "walls or forbidden areas cut it off from the panel"
+}
+
+// Says what keeps all tray away from a spot, if anything does.
+fn obstacle_at(site: Site, spot: Spot) -> Text? {
+  if site.trays.any(tray => tray.has(spot)) { return none }
+  if site.forbidden.first_where(area => area.rect.has(spot)) is some(area) {
+    return "in the forbidden area \"{area.name}\""
+  }
+
+  if site.floors.any(floor => floor.has(spot)) { none } else { "outside the floor" }
+}
