@@ -1,0 +1,74 @@
+// Checks each of the rules in NOTES.md against the model, on random sites.
+import ./geometry { Spot }
+import ./model { costs_from, existing_units, open_units, random_site, units_at, units_in }
+
+fn planned(seed: u64, max_points: Int = 9) -> (Site, Layout) {
+  site = random_site(seed, max_points)
+  (site, plan(site, Grid.new(site)))
+}
+
+test "just the points that tray can reach get a cable" (seed: u64) {
+  (site, layout) = planned(seed)
+  reachable = costs_from(site.panel, open_units(site), existing_units(site))
+  expect layout.cables.map(cable => cable.point) == site.points
+  for cable in layout.cables {
+    expect (cable.length is not none) == reachable.has(cable.point.spot)
+  }
+}
+
+test "the network is a tree, with no piece listed twice and no dead end" (seed: u64) {
+  (site, layout) = planned(seed)
+  units = units_in(layout.parts.straights + layout.parts.reused)
+  network = Set.of(units)
+  spots = costs_from(site.panel, network).keys()
+  expect units.size == spots.size - 1
+  for spot in spots {
+    if units_at(spot).count(unit => network.has(unit)) < 2 {
+      expect spot == site.panel or site.points.any(point => point.spot == spot)
+    }
+  }
+}
+
+test "new tray is only where it may be laid, and reused tray exists" (seed: u64) {
+  (site, layout) = planned(seed)
+  new_units = Set.of(units_in(layout.parts.straights))
+  expect open_units(site).has_all(new_units)
+  expect existing_units(site).has_all(Set.of(units_in(layout.parts.reused)))
+  expect layout.new_length() == new_units.size
+}
+
+test "each cable is as long as its route, and no tray offers a shorter one" (seed: u64) {
+  (site, layout) = planned(seed)
+  along_network =
+    costs_from(site.panel, Set.of(units_in(layout.parts.straights + layout.parts.reused)))
+  along_any_tray = costs_from(site.panel, Set.of(units_in(layout.parts.straights + site.trays)))
+  for cable in layout.cables {
+    expect cable.length == along_network.get(cable.point.spot)
+    expect cable.length == along_any_tray.get(cable.point.spot)
+  }
+}
+
+test "the fittings are those that the tray's shape needs" (seed: u64) {
+  (site, layout) = planned(seed)
+  existing = existing_units(site)
+  all_tray = Set.of(units_in(layout.parts.straights + site.trays))
+  for x in 0..=model.site_size {
+    for y in 0..=model.site_size {
+      spot = Spot { x, y }
+      before = units_at(spot).count(unit => existing.has(unit))
+      after = units_at(spot).count(unit => all_tray.has(unit))
+      is_bent = after == 2 and all_tray.has(units_at(spot)[0]) != all_tray.has(units_at(spot)[2])
+      here = layout.parts.fittings.filter(fitting => fitting.spot == spot)
+      expect here.count(fitting => fitting.kind == :elbow) == Int(is_bent and before < 2)
+      expect here.count(fitting => fitting.kind == :tee) == max(after, 2) - max(before, 2)
+
+      // A straight length ends at each fitting, and two of them meet nowhere else.
+      straights = layout.parts.straights.filter(straight => straight.has(spot))
+      if here.is_empty() {
+        expect straights.size <= 1
+      } else {
+        expect straights.size == after - before
+      }
+    }
+  }
+}
