@@ -13,6 +13,11 @@ pub fn describe(site: Site, layout: Layout) -> Text {
       "{fitting.kind.name} at {fitting.spot}",
     ])),
     section("Parts needed", part_rows(layout)),
+    if layout.saved > 0 {
+      "Replacing branches saved {centimeters(layout.saved)} of new tray.\n"
+    } else {
+      ""
+    },
     section("Cables", cable_rows(layout.cables)),
     section("NOT CONNECTED", unreached_rows(site, layout.cables)),
   ]

@@ -45,6 +45,11 @@ test "the report lists the runs, the parts and the cables" {
     """
 }
 
+test "the report says what replacing branches saved" {
+  expect report_for("floor 0 0 200 200\npanel 0 0\npoint 100 100 a\npoint 200 50 b")
+    .contains("Replacing branches saved 50 cm of new tray.")
+}
+
 test "each point without a cable is listed, with the reason" {
   plan = """
     floor 0 0 100 100

@@ -92,7 +92,7 @@ pub fn Search.cost_of(self, state: State) -> Cost? {
   if @costs[state] == unreached { none } else { @costs[state] }
 }
 
-pub data Route { start: State, nodes: List<Node> }
+pub data Route { start: State, nodes: List<Node>, new_length: Int }
 
 // The best route so far to a state that has been reached. Its nodes go from there back to its
 // start.
@@ -104,5 +104,5 @@ pub fn Search.route_to(self, end: State) -> Route {
   }
 
   nodes.dedup()
-  Route { start: state, nodes }
+  Route { start: state, nodes, new_length: @costs[end].new_length }
 }

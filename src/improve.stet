@@ -1,0 +1,86 @@
+// Shortens a network by replacing its branches.
+//
+// Replacing one branch at a time gets stuck as soon as a run has turned the wrong corner for its
+// neighbor to share it. So the branches that meet at a fork are cut out together, and what remains
+// is joined again in the best way there is. That covers replacing just one of them, too.
+import ./branches { Branches, Cut }
+import ./cables { Proposal }
+import ./grid { Grid }
+import ./network { Network }
+import ./rejoin { Searches }
+import ./site { Site }
+
+// Replaces branches until no replacement saves any new tray.
+pub fn improve(site: Site, grid: Grid, take network: Network) -> Network {
+  claim result.new_length < (old network).new_length or identical(result, old network)
+
+  var searches = Searches.new(grid)
+  var branches = Branches.of(network, site)
+  loop {
+    invariant network.new_length < (old network).new_length or identical(network, old network)
+
+    length_before = network.new_length
+    for spot in branches.forks(network) {
+      invariant network.new_length < (old network).new_length or identical(network, old network)
+
+      fork = network.find(spot) else continue  // An earlier replacement may have moved it.
+      for cut in branches.cuts_at(fork) {
+        invariant network.new_length < (old network).new_length or identical(network, old network)
+
+        if replace_branches(site, grid, edit network, cut, edit searches) {
+          branches = Branches.of(network, site)
+          break
+        }
+      }
+    }
+
+    if network.new_length == length_before { return network }
+  }
+}
+
+// Returns whether the cut's branches were replaced.
+fn replace_branches(
+  site: Site,
+  grid: Grid,
+  edit network: Network,
+  cut: Cut,
+  edit searches: Searches,
+) -> Bool {
+  // A replacement is accepted only if it uses less new tray.
+  claim if result {
+    network.new_length < (old network).new_length
+  } else {
+    identical(network, old network)
+  }
+
+  // Nobody's equipment loses its power to save tray.
+  claim every point in site.points {
+    if (old network).find(point.spot) is not none { network.find(point.spot) is not none }
+  }
+
+  routes = searches.rejoin(grid, network, cut) else return false
+  var proposal = without(grid, network, cut)
+  for route in routes { proposal.add_route(route.nodes) }
+  candidate = cables.pull(site, grid, proposal)
+  if candidate.new_length >= network.new_length { return false }
+  if site.points.any(
+    point => network.find(point.spot) is not none and candidate.find(point.spot) is none
+  ) {
+    panic("a replacement dropped a point")
+  }
+
+  network = candidate
+  true
+}
+
+// The network's tray, apart from the cut.
+fn without(grid: Grid, network: Network, cut: Cut) -> Proposal {
+  nodes = network.stops.map(stop => grid.node_at(stop.spot))
+  removed = Set.of(cut.pieces)
+  var proposal = Proposal.new()
+  for at, stop in network.stops {
+    if stop.is_new and not removed.has(at) { proposal.add(nodes[at], nodes[stop.parent]) }
+  }
+
+  proposal
+}
