@@ -1,5 +1,4 @@
 // Checks each of the rules in NOTES.md against the model, on random sites.
-import ./geometry { Spot }
 import ./model { costs_from, existing_units, open_units, random_site, units_at, units_in }
 
 fn planned(seed: u64, max_points: Int = 9) -> (Site, Layout) {
@@ -71,4 +70,10 @@ test "the fittings are those that the tray's shape needs" (seed: u64) {
       }
     }
   }
+}
+
+test "the last check refuses tray that crosses or grazes a forbidden area" {
+  areas = [ForbiddenArea { name: "fuel", rect: Rect { west: 10, south: 10, east: 20, north: 20 } }]
+  y = each(9, 10, 15, 20, 21)
+  expect keeps_out([Rect { west: 0, south: y, east: 30, north: y }], areas) == (y is 9 | 21)
 }
