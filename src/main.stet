@@ -5,6 +5,7 @@
 import cli
 import io
 import system
+import ./drawing
 import ./grid { Grid }
 import ./planner
 import ./report
@@ -20,6 +21,7 @@ import ./site { Site }
 //   tray X1 Y1 X2 Y2          a straight run of existing tray
 data Options {
   file: cli.FileOrDash?,  // the plan, or standard input if it's left out
+  no_map: Bool,           // leave out the map, which is very wide for a large plan
 }
 
 Options is cli.Cli { file as "FILE" }
@@ -40,8 +42,10 @@ fn report_error(exit_code: u8, message: Str) -> u8 {
 fn main() -> u8 {
   options = cli.read<Options>("trayplan") catch e { return cli.report(e) }
   station = read_site(options.file) catch e { return report_error(2, e.message) }
-  layout = planner.plan(station, Grid.new(station))
-  output = report.describe(station, layout)
+  grid = Grid.new(station)
+  layout = planner.plan(station, grid)
+  map = if options.no_map { "" } else { drawing.draw(station, grid, layout.parts) + "\n" }
+  output = map + report.describe(station, layout)
   io.with_stdout(add => add(output)) catch e {
     return report_error(3, "the output is incomplete: {e}")
   }

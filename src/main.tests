@@ -23,6 +23,13 @@ test "the plan comes from a file or from standard input" with scenarios {
   })
 }
 
+test "the map comes first, unless it's left out" with scenarios {
+  with_tool(() => {
+    (full, short) = (run_command("hut").stdout, run_command("hut --no-map").stdout)
+    expect full.starts_with("Layout") and short.starts_with("New tray") and full.ends_with(short)
+  })
+}
+
 test "a point that can't be reached gives 1, and the rest is still planned" with scenarios {
   with_tool(() => {
     run = run_command("", input: "{hut}\npoint 700 200 mast")
