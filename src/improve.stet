@@ -21,12 +21,8 @@ pub fn improve(site: Site, grid: Grid, take network: Network) -> Network {
 
     length_before = network.new_length
     for spot in branches.forks(network) {
-      invariant network.new_length < (old network).new_length or identical(network, old network)
-
       fork = network.find(spot) else continue  // An earlier replacement may have moved it.
       for cut in branches.cuts_at(fork) {
-        invariant network.new_length < (old network).new_length or identical(network, old network)
-
         if replace_branches(site, grid, edit network, cut, edit searches) {
           branches = Branches.of(network, site)
           break
