@@ -23,3 +23,18 @@
 5. Each cable is counted in full, from the panel to its point.
 6. A replacement branch is accepted only if it uses less new tray, and it never drops a point.
 7. The straight lengths, elbows and tees on the list are just those that the layout needs.
+
+## Other rules
+
+- Among routes that need the same new tray, the one with fewer bends is preferred. Any saving of tray
+  wins over fewer fittings or shorter cables.
+- Once the new tray is chosen, each cable takes the shortest way through the new and existing trays.
+  Existing trays may form loops, and the parts of them that no cable uses aren't in the network.
+- Fittings depend only on the tray's shape. A cable drops out at its point, or at the panel, with no
+  fitting, and a straight length goes on past it.
+- New tray that joins existing tray needs the fitting for all the arms there, even those that carry no
+  cable. An existing tee is kept. A fitting that's taken out isn't counted as a spare.
+- Points may share a spot, with each other or with the panel. A cable may be 0 cm long.
+- Equipment in a forbidden area, or outside the floor, is connected only if existing tray reaches it.
+  Otherwise it's listed as not connected, with the reason, and isn't an error in the plan.
+- Two points can't have the same name, and case counts. A control character in a name prints as �.

@@ -7,6 +7,8 @@ const hut = """
   point 500 200 heater
   """
 
+const station: [u8] = embed "../examples/station.txt"
+
 fn with_tool(scene: fn()) {
   scenarios.run(main, autostart: false, files: [("hut", hut)], scene)
 }
@@ -20,6 +22,13 @@ test "the plan comes from a file or from standard input" with scenarios {
     from_file = run_command("hut")
     expect from_file.exit_code == 0 and from_file.stdout.contains("heater")
     expect run_command(each("", "-"), input: hut) == from_file
+  })
+}
+
+test "the example station is planned" with scenarios {
+  with_tool(() => {
+    run = run_command("", input: station)
+    expect run.exit_code == 0 and run.stdout.contains("new tray in all   2,950 cm")
   })
 }
 
