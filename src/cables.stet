@@ -20,6 +20,8 @@ fn Proposal.has(self, a: Node, b: Node) -> Bool { @pieces.has((min(a, b), max(a,
 // Gives each point the shortest cable that the proposed and existing trays allow. The network has
 // only the tray that those cables use.
 pub fn pull(site: Site, grid: Grid, proposal: Proposal) -> Network {
+  claim result.panel() == site.panel
+
   arrivals = shortest_routes(grid, grid.node_at(site.panel), proposal)
   var network = Network.new(site.panel)
   for point in site.points {
@@ -55,6 +57,8 @@ fn shortest_routes(grid: Grid, panel: Node, proposal: Proposal) -> Map<Node, Arr
 
 // Follows a route back until it meets the network, and adds that part of it.
 fn add_cable(edit network: Network, grid: Grid, arrivals: Map<Node, Arrival>, end: Node) {
+  claim (old network).stops.is_prefix_of(network.stops)
+
   var missing = List<Arrival>(), node = end
   while network.find(grid.spot(node)) is none {
     arrival = arrivals.get(node) else panic("every route leads back to the panel")

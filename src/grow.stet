@@ -7,6 +7,8 @@ import ./site { Site }
 
 // Keeps joining the point that needs the least new tray to reach from anywhere on the network.
 pub fn grow(site: Site, grid: Grid) -> Network {
+  claim result.panel() == site.panel
+
   var waiting = Set.of(site.points.map(point => grid.node_at(point.spot)))
   var proposal = Proposal.new(), search = Search.new(grid)
   search.start_at(grid.node_at(site.panel))

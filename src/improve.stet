@@ -12,12 +12,15 @@ import ./site { Site }
 
 // Replaces branches until no replacement saves any new tray.
 pub fn improve(site: Site, grid: Grid, take network: Network) -> Network {
+  proved require network.panel() == site.panel
   claim result.new_length < (old network).new_length or identical(result, old network)
+  claim result.panel() == site.panel
 
   var searches = Searches.new(grid)
   var branches = Branches.of(network, site)
   loop {
     invariant network.new_length < (old network).new_length or identical(network, old network)
+    invariant network.panel() == site.panel
 
     length_before = network.new_length
     for spot in branches.forks(network) {
@@ -42,6 +45,9 @@ fn replace_branches(
   cut: Cut,
   edit searches: Searches,
 ) -> Bool {
+  proved require network.panel() == site.panel
+  claim network.panel() == site.panel
+
   // A replacement is accepted only if it uses less new tray.
   claim if result {
     network.new_length < (old network).new_length

@@ -43,6 +43,12 @@ pub fn Network.new(panel: Spot) -> Network {
   }
 }
 
+pub spec fn Network.panel(self) -> Spot { @stops[0].spot }
+
+pub spec fn Network.reaches(self, spot: Spot) -> Bool {
+  any stop in @stops { stop.spot == spot }
+}
+
 // Returns the position in `stops` of the stop at this spot.
 pub fn Network.find(self, spot: Spot) -> Size? {
   claim if result is some(at) { at < @stops.size and @stops[at].spot == spot }
@@ -58,6 +64,7 @@ pub fn Network.find(self, spot: Spot) -> Size? {
 pub fn Network.extend(edit self, parent: Size, spot: Spot, is_new: Bool) -> Size {
   require parent < @stops.size
   claim result < @stops.size and @stops[result].spot == spot
+  claim (old @stops).is_prefix_of(@stops)
 
   if @positions.get(spot) is some(at) { return at }
   length = distance(@stops[parent].spot, spot)
@@ -69,7 +76,7 @@ pub fn Network.extend(edit self, parent: Size, spot: Spot, is_new: Bool) -> Size
 }
 
 // The length of all the tray between a stop and the panel, whether it's new, existing or shared.
-spec fn route_length(stops: [Stop], at: Int) -> Int {
+pub spec fn route_length(stops: [Stop], at: Int) -> Int {
   decreases max(at, 0)
 
   if not (0 < at < stops.size and stops[at].parent < at) { return 0 }
@@ -78,6 +85,8 @@ spec fn route_length(stops: [Stop], at: Int) -> Int {
 
 // Returns none if the network doesn't reach the spot.
 pub fn Network.cable_length(self, spot: Spot) -> Int? {
+  claim (result is not none) == @reaches(spot)
+
   // A cable is counted in full.
   claim every at, stop in @stops {
     if stop.spot == spot { result is some(cable) and cable == route_length(@stops, at) }

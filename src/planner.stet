@@ -1,8 +1,9 @@
 // Plans a site from start to finish.
-import ./geometry { Rect, Spot }
+import ./geometry { Rect, Spot, distance }
 import ./grid { Grid }
 import ./grow
 import ./improve
+import ./network { Network, route_length }
 import ./parts { Parts }
 import ./site { ForbiddenArea, Point, Site }
 
@@ -11,8 +12,9 @@ pub data Cable { point: Point, length: Int? }
 
 pub data Layout {
   parts: Parts,
-  cables: List<Cable>,  // One for each of the site's points, in order.
-  saved: Int,           // The new tray that replacing branches saved.
+  cables: List<Cable>,          // One for each of the site's points, in order.
+  saved: Int,                   // The new tray that replacing branches saved.
+  network: ProofOnly<Network>,  // What the parts and the cables are measured on.
 }
 
 pub fn Layout.new_length(self) -> Int { @parts.straights.sum(straight => straight.length()) }
@@ -20,6 +22,31 @@ pub fn Layout.new_length(self) -> Int { @parts.straights.sum(straight => straigh
 pub fn Layout.reaches_every_point(self) -> Bool { @cables.all(cable => cable.length is not none) }
 
 pub fn plan(site: Site, grid: Grid) -> Layout {
+  // The parts and the cables come from one network, which starts at the panel.
+  claim result.network.panel() == site.panel
+
+  // Shared tray is counted once.
+  claim result.parts.straights.sum(straight => straight.length())
+    == result.network.stops.sum(stop => if stop.is_new { stop.length } else { 0 })
+
+  // Just the points on the network get a cable, and each is counted in full.
+  claim every cable in result.cables {
+    (cable.length is not none) == result.network.reaches(cable.point.spot)
+  }
+
+  claim every cable in result.cables {
+    every at, stop in result.network.stops {
+      if stop.spot == cable.point.spot {
+        cable.length is some(length) and length == route_length(result.network.stops, at)
+      }
+    }
+  }
+
+  // No cable is too short to reach the panel.
+  claim every cable in result.cables {
+    if cable.length is some(length) { length >= distance(site.panel, cable.point.spot) }
+  }
+
   // No spot on any new tray is in a forbidden area, or on its edge.
   claim every straight in result.parts.straights {
     every area in site.forbidden {
@@ -29,6 +56,9 @@ pub fn plan(site: Site, grid: Grid) -> Layout {
 
   // No point is left out of the list of cables.
   claim result.cables.map(cable => cable.point) == site.points
+
+  // The saving is measured on that network too.
+  claim result.saved == grow.grow(site, grid).new_length - result.network.new_length
   claim result.saved >= 0
 
   grown = grow.grow(site, grid)
@@ -41,6 +71,7 @@ pub fn plan(site: Site, grid: Grid) -> Layout {
     parts,
     cables: site.points.map(point => Cable { point, length: network.cable_length(point.spot) }),
     saved: grown.new_length - network.new_length,
+    network: proof_only(network),
   }
 }
 
