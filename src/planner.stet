@@ -5,6 +5,7 @@ import ./grow
 import ./improve
 import ./network { Network, route_length }
 import ./parts { Parts }
+import ./rules { lies_in }
 import ./site { ForbiddenArea, Point, Site }
 
 // A point that can't be reached has no length.
@@ -73,10 +74,6 @@ pub fn plan(site: Site, grid: Grid) -> Layout {
     saved: grown.new_length - network.new_length,
     network: proof_only(network),
   }
-}
-
-spec fn lies_in(spot: Spot, rect: Rect) -> Bool {
-  rect.west <= spot.x <= rect.east and rect.south <= spot.y <= rect.north
 }
 
 fn keeps_out(straights: [Rect], areas: [ForbiddenArea]) -> Bool {

@@ -1,0 +1,37 @@
+// Where tray may run, in the terms that the claims use. Nothing here knows of the grid, or calls
+// the code that it judges.
+import ./geometry { Rect, Spot }
+import ./site { Site }
+
+pub spec fn lies_in(spot: Spot, rect: Rect) -> Bool {
+  rect.west <= spot.x <= rect.east and rect.south <= spot.y <= rect.north
+}
+
+pub spec fn lies_within(run: Rect, rect: Rect) -> Bool {
+  rect.west <= run.west
+    and run.east <= rect.east
+    and rect.south <= run.south
+    and run.north <= rect.north
+}
+
+pub spec fn are_apart(a: Rect, b: Rect) -> Bool {
+  a.east < b.west or b.east < a.west or a.north < b.south or b.north < a.south
+}
+
+// The tray that has these two ends.
+pub spec fn run_between(a: Spot, b: Spot) -> Rect {
+  Rect { west: min(a.x, b.x), south: min(a.y, b.y), east: max(a.x, b.x), north: max(a.y, b.y) }
+}
+
+// It has some length, and runs east to west or north to south.
+pub spec fn is_straight(run: Rect) -> Bool { (run.west == run.east) != (run.south == run.north) }
+
+pub spec fn is_existing(site: Site, run: Rect) -> Bool {
+  any tray in site.trays { lies_within(run, tray) }
+}
+
+// It's on the floor, and touches no forbidden area.
+pub spec fn is_clear(site: Site, run: Rect) -> Bool {
+  (any floor in site.floors { lies_within(run, floor) })
+    and every area in site.forbidden { are_apart(run, area.rect) }
+}
