@@ -1,7 +1,8 @@
 // Turns a choice of new tray into a network, by pulling a cable to each point.
 import ./geometry { Direction }
-import ./grid { Grid, Node }
+import ./grid { Grid, Node, pieces_meet_at_ends, step_is_allowed }
 import ./network { Network }
+import ./rules { is_straight, meet_only_at_ends, run_between }
 import ./site { Site }
 
 // The pieces of the grid on which new tray may be laid. They may overlap, or form loops.
@@ -17,16 +18,30 @@ pub fn Proposal.add_route(edit self, nodes: [Node]) {
 
 fn Proposal.has(self, a: Node, b: Node) -> Bool { @pieces.has((min(a, b), max(a, b))) }
 
+// The network starts at the panel, and each of its pieces is one that the grid allows.
+pub spec fn is_laid_on(network: Network, site: Site, grid: Grid) -> Bool {
+  opaque
+
+  network.panel() == site.panel and every at in 1..network.stops.size {
+    grid.allows(site, network.piece(network.stops[at]), network.stops[at].is_new)
+  }
+}
+
 // Gives each point the shortest cable that the proposed and existing trays allow. The network has
 // only the tray that those cables use.
 pub fn pull(site: Site, grid: Grid, proposal: Proposal) -> Network {
-  claim result.panel() == site.panel
+  proved require grid.fits(site)
+  claim is_laid_on(result, site, grid)
 
   arrivals = shortest_routes(grid, grid.node_at(site.panel), proposal)
   var network = Network.new(site.panel)
   for point in site.points {
+    invariant is_laid_on(network, site, grid)
+
     node = grid.node_at(point.spot)
-    if arrivals.has(node) { add_cable(edit network, grid, arrivals, node) }
+    if arrivals.has(node) {
+      add_cable(edit network, proof_only(site), grid, arrivals, node)
+    }
   }
 
   network
@@ -35,16 +50,32 @@ pub fn pull(site: Site, grid: Grid, proposal: Proposal) -> Network {
 // The last step of a route from the panel.
 type Arrival { from: Node, to: Node, is_new: Bool, cable: Int }
 
+// It's a step on the grid, unless it's the first arrival, which goes from the panel to the panel.
+spec fn is_step(arrival: Arrival, grid: Grid) -> Bool {
+  arrival.from == arrival.to or any direction: Direction {
+    arrival.to == grid.neighbor(arrival.from, direction)
+      and grid.passage(arrival.from, direction)
+        == if arrival.is_new { :open } else { :existing_tray }
+  }
+}
+
 fn is_shorter(a: Arrival, b: Arrival) -> Bool { a.cable < b.cable }
 
 fn shortest_routes(grid: Grid, panel: Node, proposal: Proposal) -> Map<Node, Arrival> {
+  claim every node, arrival in result { arrival.to == node and is_step(arrival, grid) }
+
   var arrivals = Map<Node, Arrival>(), queue = Heap<Arrival>()
   queue.push(Arrival { from: panel, to: panel, is_new: false, cable: 0 }, is_shorter)
   while queue.pop(is_shorter) is some(arrival) {
+    invariant every node, done in arrivals { done.to == node and is_step(done, grid) }
+    invariant every waiting in queue.items() { is_step(waiting, grid) }
+
     here = arrival.to
     if arrivals.has(here) { continue }
     arrivals[here] = arrival
     for direction in Direction.all {
+      invariant every waiting in queue.items() { is_step(waiting, grid) }
+
       step = grid.step(here, direction) else continue
       if step.to == arrival.from or (step.is_new and not proposal.has(here, step.to)) { continue }
       cable = arrival.cable + step.length
@@ -56,18 +87,73 @@ fn shortest_routes(grid: Grid, panel: Node, proposal: Proposal) -> Map<Node, Arr
 }
 
 // Follows a route back until it meets the network, and adds that part of it.
-fn add_cable(edit network: Network, grid: Grid, arrivals: Map<Node, Arrival>, end: Node) {
+fn add_cable(
+  edit network: Network,
+  site: ProofOnly<Site>,
+  grid: Grid,
+  arrivals: Map<Node, Arrival>,
+  end: Node,
+) {
+  proved require grid.fits(site) and is_laid_on(network, site, grid)
+  proved require every to, arrival in arrivals { arrival.to == to and is_step(arrival, grid) }
+  claim is_laid_on(network, site, grid)
   claim (old network).stops.is_prefix_of(network.stops)
 
   var missing = List<Arrival>(), node = end
   while network.find(grid.spot(node)) is none {
+    invariant every at, step in missing {
+      is_step(step, grid)
+        and step.from == if at + 1 < missing.size { missing[at + 1].to } else { node }
+    }
+
     arrival = arrivals.get(node) else panic("every route leads back to the panel")
     missing.push(arrival)
     node = arrival.from
   }
 
   var stop = network.find(grid.spot(node)) else panic("the loop ended on the network")
-  for arrival in reverse missing {
+  for at, arrival in reverse missing {
+    invariant is_laid_on(network, site, grid) and (old network).stops.is_prefix_of(network.stops)
+    invariant stop < network.stops.size
+    invariant network.stops[stop].spot
+      == grid.spot_of(if at < missing.size { missing[at].to } else { node })
+
+    proof arrival_is_allowed(arrival, site, grid)
     stop = network.extend(stop, grid.spot(arrival.to), arrival.is_new)
+  }
+}
+
+proof fn arrival_is_allowed(arrival: Arrival, site: Site, grid: Grid) {
+  require grid.fits(site) and is_step(arrival, grid)
+  claim arrival.from == arrival.to
+    or grid.allows(
+      site,
+      run_between(grid.spot_of(arrival.to), grid.spot_of(arrival.from)),
+      arrival.is_new,
+    )
+
+  prove every direction: Direction {
+    passage = grid.passage(arrival.from, direction)
+    if arrival.to == grid.neighbor(arrival.from, direction) and passage is not :blocked {
+      grid.allows(
+        site,
+        run_between(grid.spot_of(arrival.to), grid.spot_of(arrival.from)),
+        passage is :open,
+      )
+    }
+  } by {
+    step_is_allowed(grid, site, arrival.from, direction)
+  }
+}
+
+pub proof fn pieces_do_not_cross(network: Network, site: Site, grid: Grid) {
+  require is_laid_on(network, site, grid)
+  claim every at in 1..network.stops.size { is_straight(network.piece(network.stops[at])) }
+  claim every later in 1..network.stops.size {
+    every at in 1..later {
+      meet_only_at_ends(network.piece(network.stops[at]), network.piece(network.stops[later]))
+    }
+  } by {
+    pieces_meet_at_ends(grid, network.piece(network.stops[at]), network.piece(network.stops[later]))
   }
 }

@@ -2,7 +2,7 @@
 // the walls and the ends of existing trays, and 1 cm outside each forbidden area. Nothing changes
 // between two neighboring lines, so keeping to the grid never makes a route longer.
 import ./geometry { Axis, Coordinate, Direction, Rect, Spot }
-import ./rules { is_clear, is_existing, is_straight, lies_within, run_between }
+import ./rules { is_clear, is_existing, is_straight, lies_within, meet_only_at_ends, run_between }
 import ./site { Site }
 
 // A crossing of two lines. They're numbered from 0, row by row.
@@ -315,4 +315,9 @@ pub proof fn step_is_allowed(grid: Grid, site: Site, from: Int, direction: Direc
 
   prove grid.is_piece(piece)
   prove grid.passage(from, direction) == passage_along(site, piece)
+}
+
+pub proof fn pieces_meet_at_ends(grid: Grid, a: Rect, b: Rect) {
+  require grid.is_piece(a) and grid.is_piece(b)
+  claim a == b or meet_only_at_ends(a, b)
 }

@@ -1,5 +1,5 @@
 // The first network, which grows from the panel a branch at a time.
-import ./cables { Proposal }
+import ./cables { Proposal, is_laid_on }
 import ./grid { Grid }
 import ./network { Network }
 import ./search { Search, node_of }
@@ -7,7 +7,8 @@ import ./site { Site }
 
 // Keeps joining the point that needs the least new tray to reach from anywhere on the network.
 pub fn grow(site: Site, grid: Grid) -> Network {
-  claim result.panel() == site.panel
+  proved require grid.fits(site)
+  claim is_laid_on(result, site, grid)
 
   var waiting = Set.of(site.points.map(point => grid.node_at(point.spot)))
   var proposal = Proposal.new(), search = Search.new(grid)

@@ -4,7 +4,7 @@
 // neighbor to share it. So the branches that meet at a fork are cut out together, and what remains
 // is joined again in the best way there is. That covers replacing just one of them, too.
 import ./branches { Branches, Cut }
-import ./cables { Proposal }
+import ./cables { Proposal, is_laid_on }
 import ./grid { Grid }
 import ./network { Network }
 import ./rejoin { Searches }
@@ -12,15 +12,15 @@ import ./site { Site }
 
 // Replaces branches until no replacement saves any new tray.
 pub fn improve(site: Site, grid: Grid, take network: Network) -> Network {
-  proved require network.panel() == site.panel
+  proved require grid.fits(site) and is_laid_on(network, site, grid)
   claim result.new_length < (old network).new_length or identical(result, old network)
-  claim result.panel() == site.panel
+  claim is_laid_on(result, site, grid)
 
   var searches = Searches.new(grid)
   var branches = Branches.of(network, site)
   loop {
     invariant network.new_length < (old network).new_length or identical(network, old network)
-    invariant network.panel() == site.panel
+    invariant is_laid_on(network, site, grid)
 
     length_before = network.new_length
     for spot in branches.forks(network) {
@@ -45,8 +45,8 @@ fn replace_branches(
   cut: Cut,
   edit searches: Searches,
 ) -> Bool {
-  proved require network.panel() == site.panel
-  claim network.panel() == site.panel
+  proved require grid.fits(site) and is_laid_on(network, site, grid)
+  claim is_laid_on(network, site, grid)
 
   // A replacement is accepted only if it uses less new tray.
   claim if result {

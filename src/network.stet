@@ -1,5 +1,6 @@
 // The tray that carries cables, as a tree whose root is the panel.
-import ./geometry { Spot, distance }
+import ./geometry { Rect, Spot, distance }
+import ./rules { run_between }
 
 // A spot on the network, with the piece of tray that leads from it toward the panel.
 pub data Stop {
@@ -49,6 +50,11 @@ pub spec fn Network.reaches(self, spot: Spot) -> Bool {
   any stop in @stops { stop.spot == spot }
 }
 
+// The piece of tray from a stop to its parent.
+pub spec fn Network.piece(self, stop: Stop) -> Rect {
+  run_between(stop.spot, (@stops.get(stop.parent) else stop).spot)
+}
+
 // Returns the position in `stops` of the stop at this spot.
 pub fn Network.find(self, spot: Spot) -> Size? {
   claim if result is some(at) { at < @stops.size and @stops[at].spot == spot }
@@ -65,6 +71,9 @@ pub fn Network.extend(edit self, parent: Size, spot: Spot, is_new: Bool) -> Size
   require parent < @stops.size
   claim result < @stops.size and @stops[result].spot == spot
   claim (old @stops).is_prefix_of(@stops)
+  claim every stop in @stops[old @stops.size..] {
+    stop.parent == parent and stop.spot == spot and stop.is_new == is_new
+  }
 
   if @positions.get(spot) is some(at) { return at }
   length = distance(@stops[parent].spot, spot)

@@ -1,11 +1,12 @@
 // Plans a site from start to finish.
+import ./cables
 import ./geometry { Rect, Spot, distance }
 import ./grid { Grid }
 import ./grow
 import ./improve
 import ./network { Network, route_length }
 import ./parts { Parts }
-import ./rules { lies_in }
+import ./rules { is_straight, lies_in, meet_only_at_ends }
 import ./site { ForbiddenArea, Point, Site }
 
 // A point that can't be reached has no length.
@@ -23,8 +24,23 @@ pub fn Layout.new_length(self) -> Int { @parts.straights.sum(straight => straigh
 pub fn Layout.reaches_every_point(self) -> Bool { @cables.all(cable => cable.length is not none) }
 
 pub fn plan(site: Site, grid: Grid) -> Layout {
+  proved require grid.fits(site)
+
   // The parts and the cables come from one network, which starts at the panel.
   claim result.network.panel() == site.panel
+
+  // Each piece runs east to west or north to south.
+  claim every stop in result.network.stops[1..] { is_straight(result.network.piece(stop)) }
+
+  // Pieces meet only at their ends, so the tray has no route that the tree doesn't have.
+  claim every later in 1..result.network.stops.size {
+    every at in 1..later {
+      meet_only_at_ends(
+        result.network.piece(result.network.stops[at]),
+        result.network.piece(result.network.stops[later]),
+      )
+    }
+  }
 
   // Shared tray is counted once.
   claim result.parts.straights.sum(straight => straight.length())
@@ -64,6 +80,7 @@ pub fn plan(site: Site, grid: Grid) -> Layout {
 
   grown = grow.grow(site, grid)
   network = improve.improve(site, grid, grown)
+  proof cables.pieces_do_not_cross(network, site, grid)
   parts = Parts.of(network, site.trays)
 
   // This doesn't rely on the grid, so that a mistake there can't put tray in a fuel store.

@@ -26,6 +26,17 @@ pub spec fn run_between(a: Spot, b: Spot) -> Rect {
 // It has some length, and runs east to west or north to south.
 pub spec fn is_straight(run: Rect) -> Bool { (run.west == run.east) != (run.south == run.north) }
 
+// Two straight runs neither overlap nor cross, and neither ends in the middle of the other.
+pub spec fn meet_only_at_ends(a: Rect, b: Rect) -> Bool {
+  a != b and every spot: Spot {
+    if lies_in(spot, a) and lies_in(spot, b) { is_end(spot, a) and is_end(spot, b) }
+  }
+}
+
+spec fn is_end(spot: Spot, run: Rect) -> Bool {
+  (spot.x == run.west and spot.y == run.south) or (spot.x == run.east and spot.y == run.north)
+}
+
 pub spec fn is_existing(site: Site, run: Rect) -> Bool {
   any tray in site.trays { lies_within(run, tray) }
 }
