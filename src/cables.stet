@@ -1,8 +1,10 @@
 // Turns a choice of new tray into a network, by pulling a cable to each point.
-import ./geometry { Direction }
-import ./grid { Grid, Node, pieces_meet_at_ends, step_is_allowed }
+import ./geometry { Direction, Rect }
+import ./grid { Grid, Node, allowed_throughout, pieces_meet_at_ends, step_is_allowed }
 import ./network { Network }
-import ./rules { is_straight, meet_only_at_ends, run_between }
+import ./rules {
+  Centimeter, is_clear, is_existing, is_straight, lies_within, meet_only_at_ends, run_between,
+}
 import ./site { Site }
 
 // The pieces of the grid on which new tray may be laid. They may overlap, or form loops.
@@ -155,5 +157,45 @@ pub proof fn pieces_do_not_cross(network: Network, site: Site, grid: Grid) {
     }
   } by {
     pieces_meet_at_ends(grid, network.piece(network.stops[at]), network.piece(network.stops[later]))
+  }
+}
+
+pub proof fn tray_is_allowed(network: Network, site: Site, grid: Grid) {
+  require grid.fits(site) and is_laid_on(network, site, grid)
+  claim every tray: Centimeter { is_allowed(tray, network, site) } by {
+    centimeter_is_allowed(tray, network, site, grid)
+  }
+}
+
+spec fn is_allowed(tray: Rect, network: Network, site: Site) -> Bool {
+  network.times_laid(tray, is_new: true)
+      <= Int(is_clear(site, tray) and not is_existing(site, tray))
+    and network.times_laid(tray, is_new: false) <= Int(is_existing(site, tray))
+}
+
+proof fn centimeter_is_allowed(tray: Centimeter, network: Network, site: Site, grid: Grid) {
+  require grid.fits(site) and is_laid_on(network, site, grid)
+  claim is_allowed(tray, network, site)
+
+  if network.stops.find_where(stop => lies_within(tray, network.piece(stop))) is some(at) {
+    allowed_throughout(grid, site, network.piece(network.stops[at]), network.stops[at].is_new, tray)
+    prove every other, stop in network.stops {
+      if lies_within(tray, network.piece(stop)) { other == at }
+    } by {
+      pieces_meet_at_ends(grid, network.piece(stop), network.piece(network.stops[at]))
+    }
+
+    count_differs_at(
+      network.stops,
+      at,
+      stop => stop.is_new and lies_within(tray, network.piece(stop)),
+      _ => false,
+    )
+    count_differs_at(
+      network.stops,
+      at,
+      stop => not stop.is_new and lies_within(tray, network.piece(stop)),
+      _ => false,
+    )
   }
 }

@@ -2,7 +2,9 @@
 // the walls and the ends of existing trays, and 1 cm outside each forbidden area. Nothing changes
 // between two neighboring lines, so keeping to the grid never makes a route longer.
 import ./geometry { Axis, Coordinate, Direction, Rect, Spot }
-import ./rules { is_clear, is_existing, is_straight, lies_within, meet_only_at_ends, run_between }
+import ./rules {
+  Centimeter, is_clear, is_existing, is_straight, lies_within, meet_only_at_ends, run_between,
+}
 import ./site { Site }
 
 // A crossing of two lines. They're numbered from 0, row by row.
@@ -320,4 +322,18 @@ pub proof fn step_is_allowed(grid: Grid, site: Site, from: Int, direction: Direc
 pub proof fn pieces_meet_at_ends(grid: Grid, a: Rect, b: Rect) {
   require grid.is_piece(a) and grid.is_piece(b)
   claim a == b or meet_only_at_ends(a, b)
+  claim a == b or every tray: Centimeter { not (lies_within(tray, a) and lies_within(tray, b)) }
+}
+
+// Nothing changes along a piece, so what holds of it holds of each centimeter.
+pub proof fn allowed_throughout(
+  grid: Grid,
+  site: Site,
+  piece: Rect,
+  is_new: Bool,
+  tray: Centimeter,
+) {
+  require grid.fits(site) and grid.allows(site, piece, is_new) and lies_within(tray, piece)
+  claim is_new == not is_existing(site, tray)
+  claim if is_new { is_clear(site, tray) }
 }

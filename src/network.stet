@@ -1,6 +1,6 @@
 // The tray that carries cables, as a tree whose root is the panel.
 import ./geometry { Rect, Spot, distance }
-import ./rules { run_between }
+import ./rules { lies_within, run_between }
 
 // A spot on the network, with the piece of tray that leads from it toward the panel.
 pub data Stop {
@@ -22,7 +22,7 @@ pub type Network {
 }
   // There's exactly one route from a spot to the panel: no spot has two stops, and each stop leads
   // to just one, which comes earlier in the list.
-  claim @stops.size > 0 and @stops[0].cable == 0 and @stops[0].length == 0
+  claim @stops.size > 0 and @stops[0].cable == 0 and @stops[0].length == 0 and @stops[0].parent == 0
   claim every at in 1..@stops.size { @stops[at].parent < at }
   claim every at, stop in @stops { @positions.get(stop.spot) == at }
   claim every spot, at in @positions { at < @stops.size and @stops[at].spot == spot }
@@ -53,6 +53,11 @@ pub spec fn Network.reaches(self, spot: Spot) -> Bool {
 // The piece of tray from a stop to its parent.
 pub spec fn Network.piece(self, stop: Stop) -> Rect {
   run_between(stop.spot, (@stops.get(stop.parent) else stop).spot)
+}
+
+// How many of the new pieces, or of the existing ones, include this centimeter of tray.
+pub spec fn Network.times_laid(self, tray: Rect, is_new: Bool) -> Int {
+  @stops.count(stop => stop.is_new == is_new and lies_within(tray, @piece(stop)))
 }
 
 // Returns the position in `stops` of the stop at this spot.

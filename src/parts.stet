@@ -1,6 +1,7 @@
 // The straight lengths, elbows and tees that a network is built from.
 import ./geometry { Direction, Rect, Spot }
 import ./network { Network }
+import ./rules { Centimeter, is_straight, lies_within, times_listed }
 
 pub type FittingKind = elbow | tee
 pub data Fitting { kind: FittingKind, spot: Spot }
@@ -12,13 +13,34 @@ pub data Parts {
 }
 
 pub fn Parts.of(network: Network, existing: [Rect]) -> Parts {
+  proved require every at in 1..network.stops.size { is_straight(network.piece(network.stops[at])) }
+
   // The straight lengths add up to the network's new tray.
   claim result.straights.sum(straight => straight.length()) == network.new_length
+
+  // The lists have just the network's tray, in the places where it is.
+  claim every run in result.straights + result.reused { is_straight(run) }
+  claim every tray: Centimeter {
+    times_listed(tray, result.straights) == network.times_laid(tray, is_new: true)
+      and times_listed(tray, result.reused) == network.times_laid(tray, is_new: false)
+  }
 
   var new_pieces = List<Rect>(), reused_pieces = List<Rect>()
   for at in 1..network.stops.size {
     invariant new_pieces.sum(piece => piece.length())
       == network.stops[..at].sum(stop => if stop.is_new { stop.length } else { 0 })
+    invariant new_pieces.all(piece => is_straight(piece))
+      and reused_pieces.all(piece => is_straight(piece))
+    invariant every tray: Centimeter {
+      times_listed(tray, new_pieces)
+        == network.stops[..at].count(stop => stop.is_new and lies_within(tray, network.piece(stop)))
+    }
+
+    invariant every tray: Centimeter {
+      times_listed(tray, reused_pieces) == network.stops[..at].count(
+        stop => not stop.is_new and lies_within(tray, network.piece(stop))
+      )
+    }
 
     stop = network.stops[at]
     piece = Rect.between(stop.spot, network.stops[stop.parent].spot)
@@ -69,7 +91,10 @@ fn fittings_for(new_arms: [Direction], existing_arms: [Direction]) -> List<Fitti
 
 // Joins pieces that continue one another in a straight line, except at the given spots.
 fn join(take pieces: List<Rect>, breaks: Set<Spot>) -> List<Rect> {
+  proved require every piece in pieces { is_straight(piece) }
+  claim every run in result { is_straight(run) }
   claim result.sum(run => run.length()) == (old pieces).sum(piece => piece.length())
+  claim every tray: Centimeter { times_listed(tray, result) == times_listed(tray, old pieces) }
 
   pieces.sort_by(piece => match piece.axis() {
     :horizontal => (0, piece.south, piece.west)
@@ -79,6 +104,10 @@ fn join(take pieces: List<Rect>, breaks: Set<Spot>) -> List<Rect> {
   var runs = List<Rect>()
   for at, piece in pieces {
     invariant runs.sum(run => run.length()) == pieces[..at].sum(done => done.length())
+    invariant every run in runs { is_straight(run) }
+    invariant every tray: Centimeter {
+      times_listed(tray, runs) == times_listed(tray, pieces[..at])
+    }
 
     if runs.last() is some(last) and continues(last, piece) and not breaks.has(piece.start()) {
       runs[runs.size - 1] = Rect { ..last, east: piece.east, north: piece.north }

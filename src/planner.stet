@@ -6,7 +6,9 @@ import ./grow
 import ./improve
 import ./network { Network, route_length }
 import ./parts { Parts }
-import ./rules { is_straight, lies_in, meet_only_at_ends }
+import ./rules {
+  Centimeter, is_clear, is_existing, is_straight, lies_in, meet_only_at_ends, times_listed,
+}
 import ./site { ForbiddenArea, Point, Site }
 
 // A point that can't be reached has no length.
@@ -42,7 +44,18 @@ pub fn plan(site: Site, grid: Grid) -> Layout {
     }
   }
 
+  // The lists give just the network's tray, as straight runs.
+  claim every run in result.parts.straights + result.parts.reused { is_straight(run) }
+  claim every tray: Centimeter {
+    times_listed(tray, result.parts.straights) == result.network.times_laid(tray, is_new: true)
+      and times_listed(tray, result.parts.reused) == result.network.times_laid(tray, is_new: false)
+  }
+
   // Shared tray is counted once.
+  claim every tray: Centimeter {
+    times_listed(tray, result.parts.straights) + times_listed(tray, result.parts.reused) <= 1
+  }
+
   claim result.parts.straights.sum(straight => straight.length())
     == result.network.stops.sum(stop => if stop.is_new { stop.length } else { 0 })
 
@@ -64,6 +77,18 @@ pub fn plan(site: Site, grid: Grid) -> Layout {
     if cable.length is some(length) { length >= distance(site.panel, cable.point.spot) }
   }
 
+  // New tray stays on the floor, and isn't laid where there's tray already.
+  claim every tray: Centimeter {
+    if times_listed(tray, result.parts.straights) > 0 {
+      is_clear(site, tray) and not is_existing(site, tray)
+    }
+  }
+
+  // Tray that's said to be reused is there.
+  claim every tray: Centimeter {
+    if times_listed(tray, result.parts.reused) > 0 { is_existing(site, tray) }
+  }
+
   // No spot on any new tray is in a forbidden area, or on its edge.
   claim every straight in result.parts.straights {
     every area in site.forbidden {
@@ -81,7 +106,15 @@ pub fn plan(site: Site, grid: Grid) -> Layout {
   grown = grow.grow(site, grid)
   network = improve.improve(site, grid, grown)
   proof cables.pieces_do_not_cross(network, site, grid)
+  proof cables.tray_is_allowed(network, site, grid)
   parts = Parts.of(network, site.trays)
+
+  // The proof doesn't lean on the check below, which can't fail in a program that's been proved.
+  prove every straight in parts.straights {
+    every area in site.forbidden { rules.are_apart(straight, area.rect) }
+  } by {
+    rules.apart_by_centimeters(straight, area.rect)
+  }
 
   // This doesn't rely on the grid, so that a mistake there can't put tray in a fuel store.
   if not keeps_out(parts.straights, site.forbidden) { panic("new tray enters a forbidden area") }

@@ -3,6 +3,9 @@
 import ./geometry { Rect, Spot }
 import ./site { Site }
 
+// One centimeter of tray.
+pub type Centimeter = Rect where (it.east - it.west) + (it.north - it.south) == 1
+
 pub spec fn lies_in(spot: Spot, rect: Rect) -> Bool {
   rect.west <= spot.x <= rect.east and rect.south <= spot.y <= rect.north
 }
@@ -12,6 +15,11 @@ pub spec fn lies_within(run: Rect, rect: Rect) -> Bool {
     and run.east <= rect.east
     and rect.south <= run.south
     and run.north <= rect.north
+}
+
+// How many of the runs include this centimeter.
+pub spec fn times_listed(tray: Rect, runs: [Rect]) -> Int {
+  runs.count(run => lies_within(tray, run))
 }
 
 pub spec fn are_apart(a: Rect, b: Rect) -> Bool {
@@ -45,4 +53,19 @@ pub spec fn is_existing(site: Site, run: Rect) -> Bool {
 pub spec fn is_clear(site: Site, run: Rect) -> Bool {
   (any floor in site.floors { lies_within(run, floor) })
     and every area in site.forbidden { are_apart(run, area.rect) }
+}
+
+pub proof fn apart_by_centimeters(run: Rect, area: Rect) {
+  require is_straight(run)
+  require every tray: Centimeter {
+    if lies_within(tray, run) { are_apart(tray, area) }
+  }
+
+  claim are_apart(run, area)
+
+  // If any centimeter of the run touches the area, this one does.
+  west = max(run.west, min(area.west, run.east - 1))
+  south = max(run.south, min(area.south, run.north - 1))
+  nearest = Rect { west, south, east: min(west + 1, run.east), north: min(south + 1, run.north) }
+  prove lies_within(nearest, run) and are_apart(nearest, area)
 }
