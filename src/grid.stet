@@ -1,9 +1,12 @@
 // The grid through a site's important coordinates. Its lines pass through the panel, the points,
 // the walls and the ends of existing trays, and 1 cm outside each forbidden area. Nothing changes
 // between two neighboring lines, so keeping to the grid never makes a route longer.
+part proofs/grid_ways
+
 import ./geometry { Axis, Coordinate, Direction, Rect, Spot }
 import ./rules {
-  Centimeter, is_clear, is_existing, is_straight, lies_within, meet_only_at_ends, run_between,
+  Centimeter, can_pass, is_clear, is_existing, is_straight, is_way, lies_within, meet_only_at_ends,
+  run_between,
 }
 import ./site { Site }
 
@@ -223,11 +226,26 @@ pub fn Grid.spot(self, node: Node) -> Spot {
   Spot { x: @xs[node % @xs.size], y: @ys[node / @xs.size] }
 }
 
+// The node at a spot, or else the nearest to its north and east.
+pub spec fn Grid.node_for(self, spot: Spot) -> Int {
+  opaque
+
+  line_for(@ys, spot.y) * @xs.size + line_for(@xs, spot.x)
+}
+
+spec fn line_for(lines: [Coordinate], coordinate: Int) -> Int {
+  lines.find_where(line => line >= coordinate) else lines.size
+}
+
 // The spot has to be on the grid.
 pub fn Grid.node_at(self, spot: Spot) -> Node {
+  claim result == @node_for(spot) and @spot_of(result) == spot
+
   column = @xs.partition_point(x => x < spot.x)
   row = @ys.partition_point(y => y < spot.y)
   if @xs[column] != spot.x or @ys[row] != spot.y { panic("the spot isn't on the grid") }
+  prove column == line_for(@xs, spot.x) and row == line_for(@ys, spot.y)
+  proof numbering(column, row, @xs.size)
   row * @xs.size + column
 }
 
@@ -246,6 +264,13 @@ pub spec fn Grid.passage(self, node: Int, direction: Direction) -> Passage {
   first = min(node, @neighbor(node, direction))
   (if direction is :east | :west { @eastward.get(first) } else { @northward.get(first) })
     else :blocked
+}
+
+// Whether one step goes from a node to another.
+pub spec fn Grid.leads(self, from: Int, to: Int) -> Bool {
+  any direction: Direction {
+    to == @neighbor(from, direction) and @passage(from, direction) is not :blocked
+  }
 }
 
 // Returns none if there's no tray in that direction, and none may be laid.

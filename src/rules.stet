@@ -55,6 +55,21 @@ pub spec fn is_clear(site: Site, run: Rect) -> Bool {
     and every area in site.forbidden { are_apart(run, area.rect) }
 }
 
+// A way for a cable, a centimeter at a time, where there's tray or tray may be laid.
+pub spec fn is_way(site: Site, spots: [Spot], from: Spot, to: Spot) -> Bool {
+  spots.size > 0
+    and spots[0] == from
+    and spots[spots.size - 1] == to
+    and every at in 1..spots.size { can_pass(site, spots[at - 1], spots[at]) }
+}
+
+pub spec fn can_pass(site: Site, from: Spot, to: Spot) -> Bool {
+  opaque
+
+  (from.x - to.x).abs() + (from.y - to.y).abs() == 1
+    and (is_existing(site, run_between(from, to)) or is_clear(site, run_between(from, to)))
+}
+
 pub proof fn apart_by_centimeters(run: Rect, area: Rect) {
   require is_straight(run)
   require every tray: Centimeter {
