@@ -12,13 +12,57 @@ pub type Proposal { pieces: Set<(Node, Node)> = Set() }
 
 pub fn Proposal.new() -> Proposal { Proposal {} }
 
-pub fn Proposal.add(edit self, a: Node, b: Node) { _ = @pieces.add((min(a, b), max(a, b))) }
+pub fn Proposal.add(edit self, a: Node, b: Node) {
+  claim @has(a, b) and @includes(old self)
+
+  _ = @pieces.add((min(a, b), max(a, b)))
+}
 
 pub fn Proposal.add_route(edit self, nodes: [Node]) {
+  claim @includes(old self)
+  claim every at in 1..nodes.size { @has(nodes[at - 1], nodes[at]) }
+
   for at in 1..nodes.size { @add(nodes[at - 1], nodes[at]) }
 }
 
 fn Proposal.has(self, a: Node, b: Node) -> Bool { @pieces.has((min(a, b), max(a, b))) }
+
+spec fn Proposal.includes(self, other: Proposal) -> Bool {
+  every piece in other.pieces { @pieces.has(piece) }
+}
+
+// Whether there's existing or proposed tray in a direction.
+spec fn Proposal.has_tray(self, grid: Grid, node: Node, direction: Direction) -> Bool {
+  next = grid.neighbor(node, direction)
+  match grid.passage(node, direction) {
+    :blocked => false
+    :existing_tray => true
+    :open => any piece in @pieces { piece.0 == min(node, next) and piece.1 == max(node, next) }
+  }
+}
+
+// No tray leads out of the region.
+spec fn Proposal.stays_in(self, grid: Grid, region: [Node]) -> Bool {
+  every node in region {
+    every direction: Direction {
+      if @has_tray(grid, node, direction) { is_in(grid.neighbor(node, direction), region) }
+    }
+  }
+}
+
+spec fn is_in(node: Int, region: [Node]) -> Bool {
+  any other in region { other == node }
+}
+
+// Tray leads from one node to another if no region that it stays in has the first without the
+// second.
+pub spec fn Proposal.joins(self, grid: Grid, from: Int, to: Int) -> Bool {
+  opaque
+
+  every region: List<Node> {
+    if is_in(from, region) and @stays_in(grid, region) { is_in(to, region) }
+  }
+}
 
 // The network starts at the panel, and each of its pieces is one that the grid allows.
 pub spec fn is_laid_on(network: Network, site: Site, grid: Grid) -> Bool {
@@ -34,10 +78,20 @@ pub spec fn is_laid_on(network: Network, site: Site, grid: Grid) -> Bool {
 pub fn pull(site: Site, grid: Grid, proposal: Proposal) -> Network {
   proved require grid.fits(site)
   claim is_laid_on(result, site, grid)
+  claim every point in site.points {
+    if proposal.joins(grid, grid.node_for(site.panel), grid.node_for(point.spot)) {
+      result.reaches(point.spot)
+    }
+  }
 
   arrivals = shortest_routes(grid, grid.node_at(site.panel), proposal)
   var network = Network.new(site.panel)
-  for point in site.points {
+  prove is_in(grid.node_for(site.panel), arrivals.keys())
+  for at, point in site.points {
+    invariant every done in site.points[..at] {
+      if is_in(grid.node_for(done.spot), arrivals.keys()) { network.reaches(done.spot) }
+    }
+
     invariant is_laid_on(network, site, grid)
 
     node = grid.node_at(point.spot)
@@ -63,19 +117,49 @@ spec fn is_step(arrival: Arrival, grid: Grid) -> Bool {
 
 fn is_shorter(a: Arrival, b: Arrival) -> Bool { a.cable < b.cable }
 
+spec fn is_found(node: Int, arrivals: Map<Node, Arrival>, queue: Heap<Arrival>) -> Bool {
+  is_in(node, arrivals.keys()) or any waiting in queue.items() { waiting.to == node }
+}
+
 fn shortest_routes(grid: Grid, panel: Node, proposal: Proposal) -> Map<Node, Arrival> {
+  claim result.has(panel) and proposal.stays_in(grid, result.keys())
   claim every node, arrival in result { arrival.to == node and is_step(arrival, grid) }
 
   var arrivals = Map<Node, Arrival>(), queue = Heap<Arrival>()
   queue.push(Arrival { from: panel, to: panel, is_new: false, cable: 0 }, is_shorter)
   while queue.pop(is_shorter) is some(arrival) {
+    invariant is_found(panel, arrivals, queue)
+    invariant every node, _ in arrivals {
+      every direction: Direction {
+        if proposal.has_tray(grid, node, direction) {
+          is_found(grid.neighbor(node, direction), arrivals, queue)
+        }
+      }
+    }
+
+    invariant every waiting in queue.items() {
+      waiting.from == waiting.to or arrivals.has(waiting.from)
+    }
+
     invariant every node, done in arrivals { done.to == node and is_step(done, grid) }
     invariant every waiting in queue.items() { is_step(waiting, grid) }
 
     here = arrival.to
     if arrivals.has(here) { continue }
     arrivals[here] = arrival
-    for direction in Direction.all {
+    spec queued = queue.items()
+    for at, direction in Direction.all {
+      invariant every waiting in queued { is_found(waiting.to, arrivals, queue) }
+      invariant every done in Direction.all[..at] {
+        if proposal.has_tray(grid, here, done) {
+          is_found(grid.neighbor(here, done), arrivals, queue)
+        }
+      }
+
+      invariant every waiting in queue.items() {
+        waiting.from == waiting.to or arrivals.has(waiting.from)
+      }
+
       invariant every waiting in queue.items() { is_step(waiting, grid) }
 
       step = grid.step(here, direction) else continue
@@ -99,10 +183,12 @@ fn add_cable(
   proved require grid.fits(site) and is_laid_on(network, site, grid)
   proved require every to, arrival in arrivals { arrival.to == to and is_step(arrival, grid) }
   claim is_laid_on(network, site, grid)
+  claim network.reaches(grid.spot_of(end))
   claim (old network).stops.is_prefix_of(network.stops)
 
   var missing = List<Arrival>(), node = end
   while network.find(grid.spot(node)) is none {
+    invariant end == if missing.is_empty() { node } else { missing[0].to }
     invariant every at, step in missing {
       is_step(step, grid)
         and step.from == if at + 1 < missing.size { missing[at + 1].to } else { node }
