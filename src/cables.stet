@@ -19,15 +19,18 @@ pub fn Proposal.add(edit self, a: Node, b: Node) {
 }
 
 pub fn Proposal.add_route(edit self, nodes: [Node]) {
-  claim @includes(old self)
-  claim every at in 1..nodes.size { @has(nodes[at - 1], nodes[at]) }
+  claim @includes(old self) and @has_route(nodes)
 
   for at in 1..nodes.size { @add(nodes[at - 1], nodes[at]) }
 }
 
 fn Proposal.has(self, a: Node, b: Node) -> Bool { @pieces.has((min(a, b), max(a, b))) }
 
-spec fn Proposal.includes(self, other: Proposal) -> Bool {
+pub spec fn Proposal.has_route(self, nodes: [Node]) -> Bool {
+  every at in 1..nodes.size { @has(nodes[at - 1], nodes[at]) }
+}
+
+pub spec fn Proposal.includes(self, other: Proposal) -> Bool {
   every piece in other.pieces { @pieces.has(piece) }
 }
 
@@ -283,5 +286,27 @@ proof fn centimeter_is_allowed(tray: Centimeter, network: Network, site: Site, g
       stop => not stop.is_new and lies_within(tray, network.piece(stop)),
       _ => false,
     )
+  }
+}
+
+// A route that starts where tray already leads takes it to each of its nodes.
+pub proof fn route_joins(before: Proposal, after: Proposal, grid: Grid, panel: Int, route: [Node]) {
+  require after.includes(before) and after.has_route(route) and grid.leads_back(route)
+  require route.last() is some(start) and before.joins(grid, panel, start)
+  claim every node: Node {
+    if before.joins(grid, panel, node) { after.joins(grid, panel, node) }
+  }
+
+  claim every node in route { after.joins(grid, panel, node) }
+  decreases route.size
+
+  prove every region: List<Node> {
+    if after.stays_in(grid, region) { before.stays_in(grid, region) }
+  }
+
+  if route.size > 1 {
+    route_joins(before, after, grid, panel, route[1..])
+    prove after.joins(grid, panel, route[1])
+    prove after.joins(grid, panel, route[0])
   }
 }

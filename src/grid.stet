@@ -273,6 +273,11 @@ pub spec fn Grid.leads(self, from: Int, to: Int) -> Bool {
   }
 }
 
+// Whether steps go through these nodes, from the last to the first.
+pub spec fn Grid.leads_back(self, nodes: [Node]) -> Bool {
+  every at in 1..nodes.size { @leads(nodes[at], nodes[at - 1]) }
+}
+
 // Returns none if there's no tray in that direction, and none may be laid.
 pub fn Grid.step(self, from: Node, direction: Direction) -> Step? {
   claim (result is none) == (@passage(from, direction) is :blocked)

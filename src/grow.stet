@@ -1,27 +1,77 @@
 // The first network, which grows from the panel a branch at a time.
 import ./cables { Proposal, is_laid_on }
-import ./grid { Grid }
+import ./geometry { Spot }
+import ./grid { Grid, misses_no_way }
 import ./network { Network }
-import ./search { Search, node_of }
+import ./rules { is_way }
+import ./search { Search, State, node_of }
 import ./site { Site }
+
+// Each point that has a way from the panel is on the network.
+spec fn reaches_all_it_can(network: Network, site: Site) -> Bool {
+  every point in site.points {
+    every way: List<Spot> {
+      if is_way(site, way, site.panel, point.spot) { network.reaches(point.spot) }
+    }
+  }
+}
 
 // Keeps joining the point that needs the least new tray to reach from anywhere on the network.
 pub fn grow(site: Site, grid: Grid) -> Network {
   proved require grid.fits(site)
   claim is_laid_on(result, site, grid)
+  claim reaches_all_it_can(result, site)
 
   var waiting = Set.of(site.points.map(point => grid.node_at(point.spot)))
   var proposal = Proposal.new(), search = Search.new(grid)
   search.start_at(grid.node_at(site.panel))
+  spec panel = grid.node_for(site.panel)
 
   // One search serves all the points. A new branch only lowers costs, and only near itself.
   while not waiting.is_empty() and search.next_visit() is some(visit) {
+    invariant search.keeps_to(grid) and search.has_reached(2 * panel)
+    invariant every state: State {
+      if search.starts_at(state) { proposal.joins(grid, panel, state / 2) }
+    }
+
+    invariant every state: State {
+      if search.has_visited(state) {
+        search.has_spread(grid, state) and not waiting.has(node_of(state))
+      }
+    }
+
+    invariant every point in site.points {
+      node = grid.node_for(point.spot)
+      proposal.joins(grid, panel, node) or any other in waiting { other == node }
+    }
+
     search.spread(grid, visit)
     if waiting.swap_remove(node_of(visit.state)) {
       branch = search.route_to(visit.state).nodes
+      spec before = proposal
       proposal.add_route(branch)
-      for node in branch { search.start_at(node) }
+      proof cables.route_joins(before, proposal, grid, panel, branch)
+      spec spread = search
+      for node in branch {
+        invariant search.keeps_to(grid) and search.has_only_grown(spread)
+        invariant every state: State {
+          if search.starts_at(state) { proposal.joins(grid, panel, state / 2) }
+        }
+
+        search.start_at(node)
+      }
     }
+  }
+
+  // If a point is still waiting, the search has been everywhere that it can go.
+  prove every point in site.points {
+    every way: List<Spot> {
+      if not waiting.is_empty() and is_way(site, way, site.panel, point.spot) {
+        search.has_reached(2 * grid.node_for(point.spot))
+      }
+    }
+  } by {
+    misses_no_way(grid, site, way, site.panel, point.spot, node => search.has_reached(2 * node))
   }
 
   cables.pull(site, grid, proposal)

@@ -15,12 +15,18 @@ pub fn improve(site: Site, grid: Grid, take network: Network) -> Network {
   proved require grid.fits(site) and is_laid_on(network, site, grid)
   claim result.new_length < (old network).new_length or identical(result, old network)
   claim is_laid_on(result, site, grid)
+  claim every point in site.points {
+    if (old network).reaches(point.spot) { result.reaches(point.spot) }
+  }
 
   var searches = Searches.new(grid)
   var branches = Branches.of(network, site)
   loop {
     invariant network.new_length < (old network).new_length or identical(network, old network)
     invariant is_laid_on(network, site, grid)
+    invariant every point in site.points {
+      if (old network).reaches(point.spot) { network.reaches(point.spot) }
+    }
 
     length_before = network.new_length
     for spot in branches.forks(network) {
@@ -57,7 +63,7 @@ fn replace_branches(
 
   // Nobody's equipment loses its power to save tray.
   claim every point in site.points {
-    if (old network).find(point.spot) is not none { network.find(point.spot) is not none }
+    if (old network).reaches(point.spot) { network.reaches(point.spot) }
   }
 
   routes = searches.rejoin(grid, network, cut) else return false

@@ -7,7 +7,7 @@ import ./improve
 import ./network { Network, route_length }
 import ./parts { Parts }
 import ./rules {
-  Centimeter, is_clear, is_existing, is_straight, lies_in, meet_only_at_ends, times_listed,
+  Centimeter, is_clear, is_existing, is_straight, is_way, lies_in, meet_only_at_ends, times_listed,
 }
 import ./site { ForbiddenArea, Point, Site }
 
@@ -58,6 +58,13 @@ pub fn plan(site: Site, grid: Grid) -> Layout {
 
   claim result.parts.straights.sum(straight => straight.length())
     == result.network.stops.sum(stop => if stop.is_new { stop.length } else { 0 })
+
+  // Each point that tray can reach gets a cable.
+  claim every cable in result.cables {
+    every way: List<Spot> {
+      if is_way(site, way, site.panel, cable.point.spot) { cable.length is not none }
+    }
+  }
 
   // Just the points on the network get a cable, and each is counted in full.
   claim every cable in result.cables {

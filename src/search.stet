@@ -8,7 +8,12 @@ pub type State = Int
 
 pub fn states_of(node: Node) -> [State; 2] { [2 * node, 2 * node + 1] }
 pub fn node_of(state: State) -> Node { state / 2 }
-fn turned(state: State) -> State { state ^ 1 }
+
+fn turned(state: State) -> State {
+  claim result == if state % 2 == 0 { state + 1 } else { state - 1 }
+
+  state ^ 1
+}
 
 fn directions_of(state: State) -> [Direction; 2] {
   if state % 2 == 0 { [:east, :west] } else { [:north, :south] }
@@ -36,8 +41,69 @@ pub type Search {
   reached: List<State> = [],  // So that `clear` needn't go over the whole grid.
   queue: Heap<Visit> = Heap(),
 }
+  claim @previous.size == @costs.size
+  claim every visit in @queue.items() { visit.cost != unreached }
+
+pub spec fn Search.has_reached(self, state: Int) -> Bool {
+  0 <= state < @costs.size and @costs[state] != unreached
+}
+
+// It has been reached, and `next_visit` won't return it unless a cheaper route is found.
+pub spec fn Search.has_visited(self, state: Int) -> Bool {
+  @has_reached(state)
+    and every visit in @queue.items() { visit.state != state or visit.cost != @costs[state] }
+}
+
+// Every state that's one step or one bend away has been reached.
+pub spec fn Search.has_spread(self, grid: Grid, state: Int) -> Bool {
+  node = state / 2
+  if state % 2 == 0 {
+    @has_reached(state + 1)
+      and @has_stepped(grid, node, :east, 0)
+      and @has_stepped(grid, node, :west, 0)
+  } else {
+    @has_reached(state - 1)
+      and @has_stepped(grid, node, :north, 1)
+      and @has_stepped(grid, node, :south, 1)
+  }
+}
+
+spec fn Search.has_stepped(self, grid: Grid, node: Int, direction: Direction, axis: Int) -> Bool {
+  grid.passage(node, direction) is :blocked
+    or @has_reached(2 * grid.neighbor(node, direction) + axis)
+}
+
+pub spec fn Search.starts_at(self, state: Int) -> Bool {
+  @has_reached(state) and @previous[state] == state
+}
+
+// Each route so far is made of the grid's steps.
+pub spec fn Search.keeps_to(self, grid: Grid) -> Bool {
+  opaque
+
+  every state, previous in @previous {
+    if @has_reached(state) { @has_reached(previous) and is_move(grid, previous, state) }
+  }
+}
+
+spec fn is_move(grid: Grid, from: Int, to: Int) -> Bool {
+  from / 2 == to / 2 or grid.leads(from / 2, to / 2)
+}
+
+// Since then, it has forgotten no state and visited none.
+pub spec fn Search.has_only_grown(self, before: Search) -> Bool {
+  (every state: State {
+    if before.has_reached(state) { @has_reached(state) }
+  })
+    and (every state: State {
+      if @has_visited(state) { before.has_visited(state) }
+    })
+}
 
 pub fn Search.new(grid: Grid) -> Search {
+  claim every state: State { not result.has_reached(state) }
+  claim result.keeps_to(grid)
+
   state_count = 2 * grid.node_count()
   Search { costs: List.filled(state_count, unreached), previous: List.filled(state_count, 0) }
 }
@@ -50,6 +116,15 @@ pub fn Search.clear(edit self) {
 
 // Lets routes start at a node for nothing. This may be called in the middle of a search.
 pub fn Search.start_at(edit self, node: Node) {
+  claim @has_only_grown(old self) and @has_reached(2 * node)
+  claim every state: State {
+    if @starts_at(state) { (old self).starts_at(state) or state / 2 == node }
+  }
+
+  claim every grid: Grid {
+    if (old self).keeps_to(grid) { @keeps_to(grid) }
+  }
+
   for state in states_of(node) { @start_with(Visit { state, cost: Cost {} }) }
 }
 
@@ -57,6 +132,20 @@ pub fn Search.start_at(edit self, node: Node) {
 pub fn Search.start_with(edit self, visit: Visit) { @offer(visit, visit.state) }
 
 fn Search.offer(edit self, visit: Visit, previous: State) {
+  require visit.cost.new_length < unreached.new_length
+  claim @has_only_grown(old self) and @has_reached(visit.state)
+  claim every state: State {
+    if @starts_at(state) {
+      (old self).starts_at(state) or (state == previous and state == visit.state)
+    }
+  }
+
+  claim every grid: Grid {
+    is_on_route = previous == visit.state
+      or ((old self).has_reached(previous) and is_move(grid, previous, visit.state))
+    if (old self).keeps_to(grid) and is_on_route { @keeps_to(grid) }
+  }
+
   known = @costs[visit.state]
   if not visit.cost.is_below(known) { return }
   if known == unreached { @reached.push(visit.state) }
@@ -67,7 +156,22 @@ fn Search.offer(edit self, visit: Visit, previous: State) {
 
 // Returns the cheapest state that's waiting for a visit.
 pub fn Search.next_visit(edit self) -> Visit? {
+  claim @costs == old @costs and @previous == old @previous
+  claim if result is some(visit) {
+    @has_reached(visit.state) and every state: State {
+      if @has_visited(state) { (old self).has_visited(state) or state == visit.state }
+    }
+  } else {
+    every state: State {
+      if @has_reached(state) { (old self).has_visited(state) }
+    }
+  }
+
   while @queue.pop(is_cheaper) is some(visit) {
+    invariant every state: State {
+      if @has_visited(state) { (old self).has_visited(state) }
+    }
+
     if visit.cost == @costs[visit.state] { return visit }
   }
 
@@ -76,11 +180,30 @@ pub fn Search.next_visit(edit self) -> Visit? {
 
 // Lets routes go on from a state that `next_visit` returned.
 pub fn Search.spread(edit self, grid: Grid, visit: Visit) {
+  proved require @has_reached(visit.state)
+  claim @has_only_grown(old self) and @has_spread(grid, visit.state)
+  claim every state: State {
+    if @starts_at(state) { (old self).starts_at(state) }
+  }
+
+  claim if (old self).keeps_to(grid) { @keeps_to(grid) }
+
   @offer(
     Visit { state: turned(visit.state), cost: visit.cost.plus(Cost { bends: 1 }) },
     visit.state,
   )
-  for direction in directions_of(visit.state) {
+  for at, direction in directions_of(visit.state) {
+    invariant @has_only_grown(old self) and @has_reached(turned(visit.state))
+    invariant every done in directions_of(visit.state)[..at] {
+      @has_stepped(grid, visit.state / 2, done, visit.state % 2)
+    }
+
+    invariant every state: State {
+      if @starts_at(state) { (old self).starts_at(state) }
+    }
+
+    invariant if (old self).keeps_to(grid) { @keeps_to(grid) }
+
     step = grid.step(node_of(visit.state), direction) else continue
     cost = visit.cost.plus(Cost { new_length: if step.is_new { step.length } else { 0 } })
     @offer(Visit { state: states_of(step.to)[visit.state % 2], cost }, visit.state)
@@ -97,12 +220,23 @@ pub data Route { start: State, nodes: List<Node>, new_length: Int }
 // The best route so far to a state that has been reached. Its nodes go from there back to its
 // start.
 pub fn Search.route_to(self, end: State) -> Route {
-  var state = end, nodes: List<Node> = [node_of(end)]
-  while @previous[state] != state {
-    state = @previous[state]
-    nodes.push(node_of(state))
+  claim result.nodes.first() == node_of(end) and result.nodes.last() == node_of(result.start)
+  claim every grid: Grid {
+    if @keeps_to(grid) and @has_reached(end) {
+      @starts_at(result.start) and grid.leads_back(result.nodes)
+    }
   }
 
-  nodes.dedup()
+  var state = end, nodes: List<Node> = [node_of(end)]
+  while @previous[state] != state {
+    invariant nodes.first() == node_of(end) and nodes.last() == node_of(state)
+    invariant every grid: Grid {
+      if @keeps_to(grid) and @has_reached(end) { @has_reached(state) and grid.leads_back(nodes) }
+    }
+
+    state = @previous[state]
+    if nodes.last() != node_of(state) { nodes.push(node_of(state)) }
+  }
+
   Route { start: state, nodes, new_length: @costs[end].new_length }
 }
