@@ -1,10 +1,10 @@
 // A slow model of a small site, a centimeter at a time. It has no grid, and calls none of the
 // planner's functions.
 import random
-import ./geometry { Rect, Spot }
+import ./geometry { Rect, Spot, max_coordinate }
 import ./site { ForbiddenArea, Point, Site }
 
-pub const site_size = 14
+const site_size = 14
 
 // One centimeter of tray, with its western or southern end first.
 pub type Unit = (Spot, Spot)
@@ -83,11 +83,27 @@ fn random_rect(edit rng: random.Rng, max_width: Int, max_height: Int) -> Rect {
   }
 }
 
-// A crowded site, where things often touch, overlap or are cut off.
-pub fn random_site(seed: u64, max_points: Int) -> Site {
-  var rng = random.new(seed)
+// Narrow floors with gaps between them, so that the shortest way often leaves the floor.
+fn corridors(edit rng: random.Rng, panel: Spot) -> List<Rect> {
+  var floors = List<Rect>()
+  for spot in [panel, random_spot(edit rng), random_spot(edit rng)] {
+    (east, north) = (spot.x + rng.below(2), spot.y + rng.below(2))
+    floors.push(Rect { west: rng.below(4), south: spot.y, east: site_size - rng.below(4), north })
+    floors.push(Rect { west: spot.x, south: rng.below(4), east, north: site_size - rng.below(4) })
+  }
+
+  floors
+}
+
+// A crowded site, where things often touch, overlap or are cut off. It's north and east of (0, 0).
+fn crowded_site(edit rng: random.Rng, max_points: Int) -> Site {
   var site = Site { floors: [], panel: random_spot(edit rng) }
-  site.floors.push(Rect { west: 0, south: 0, east: rng.between(8, site_size), north: site_size })
+  if rng.chance(0.3) {
+    site.floors = corridors(edit rng, site.panel)
+  } else {
+    site.floors.push(Rect { west: 0, south: 0, east: rng.between(8, site_size), north: site_size })
+  }
+
   for _ in 0..rng.below(4) { site.floors.push(random_rect(edit rng, 8, 5)) }
   for number in 0..rng.between(1, max_points) {
     site.points.push(Point { name: "point {number}", spot: random_spot(edit rng) })
@@ -103,4 +119,38 @@ pub fn random_site(seed: u64, max_points: Int) -> Site {
   }
 
   site
+}
+
+// Moves whatever is at (x, y) to (xs[x], ys[y]).
+fn moved(site: Site, xs: [Int], ys: [Int]) -> Site {
+  Site {
+    floors: site.floors.map(floor => moved_rect(floor, xs, ys)),
+    panel: moved_spot(site.panel, xs, ys),
+    points: site.points.map(point => Point { ..point, spot: moved_spot(point.spot, xs, ys) }),
+    forbidden: site.forbidden.map(area => ForbiddenArea {
+      ..area,
+      rect: moved_rect(area.rect, xs, ys),
+    }),
+    trays: site.trays.map(tray => moved_rect(tray, xs, ys)),
+  }
+}
+
+fn moved_spot(spot: Spot, xs: [Int], ys: [Int]) -> Spot { Spot { x: xs[spot.x], y: ys[spot.y] } }
+
+fn moved_rect(rect: Rect, xs: [Int], ys: [Int]) -> Rect {
+  Rect { west: xs[rect.west], south: ys[rect.south], east: xs[rect.east], north: ys[rect.north] }
+}
+
+// Neighboring coordinates: above 0, around it, below it, or at either limit.
+fn close_coordinates(edit rng: random.Rng) -> List<Int> {
+  firsts = [0, -site_size / 2, -1000, -max_coordinate, max_coordinate - site_size]
+  first = firsts[rng.below(firsts.size)]
+  List.filled_by(site_size + 1, at => first + at)
+}
+
+// A site that's small enough for the model.
+pub fn random_site(seed: u64, max_points: Int) -> Site {
+  var rng = random.new(seed)
+  site = crowded_site(edit rng, max_points)
+  moved(site, close_coordinates(edit rng), close_coordinates(edit rng))
 }

@@ -51,23 +51,22 @@ test "the fittings are those that the tray's shape needs" (seed: u64) {
   (site, layout) = planned(seed)
   existing = existing_units(site)
   all_tray = Set.of(units_in(layout.parts.straights + site.trays))
-  for x in 0..=model.site_size {
-    for y in 0..=model.site_size {
-      spot = Spot { x, y }
-      before = units_at(spot).count(unit => existing.has(unit))
-      after = units_at(spot).count(unit => all_tray.has(unit))
-      is_bent = after == 2 and all_tray.has(units_at(spot)[0]) != all_tray.has(units_at(spot)[2])
-      here = layout.parts.fittings.filter(fitting => fitting.spot == spot)
-      expect here.count(fitting => fitting.kind == :elbow) == Int(is_bent and before < 2)
-      expect here.count(fitting => fitting.kind == :tee) == max(after, 2) - max(before, 2)
+  var spots = Set.of(layout.parts.fittings.map(fitting => fitting.spot))
+  for (start, end) in all_tray { spots.extend([start, end]) }
+  for spot in spots {
+    before = units_at(spot).count(unit => existing.has(unit))
+    after = units_at(spot).count(unit => all_tray.has(unit))
+    is_bent = after == 2 and all_tray.has(units_at(spot)[0]) != all_tray.has(units_at(spot)[2])
+    here = layout.parts.fittings.filter(fitting => fitting.spot == spot)
+    expect here.count(fitting => fitting.kind == :elbow) == Int(is_bent and before < 2)
+    expect here.count(fitting => fitting.kind == :tee) == max(after, 2) - max(before, 2)
 
-      // A straight length ends at each fitting, and two of them meet nowhere else.
-      straights = layout.parts.straights.filter(straight => straight.has(spot))
-      if here.is_empty() {
-        expect straights.size <= 1
-      } else {
-        expect straights.size == after - before
-      }
+    // A straight length ends at each fitting, and two of them meet nowhere else.
+    straights = layout.parts.straights.filter(straight => straight.has(spot))
+    if here.is_empty() {
+      expect straights.size <= 1
+    } else {
+      expect straights.size == after - before
     }
   }
 }
