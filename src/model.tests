@@ -154,3 +154,22 @@ pub fn random_site(seed: u64, max_points: Int) -> Site {
   site = crowded_site(edit rng, max_points)
   moved(site, close_coordinates(edit rng), close_coordinates(edit rng))
 }
+
+// Coordinates that are 1 or 2 cm apart in places, and up to a thousand kilometers in others.
+fn scattered_coordinates(edit rng: random.Rng) -> List<Int> {
+  widest_gap = 10.pow(rng.between(1, 8))
+  var coordinates: List<Int> = [-rng.below(4 * widest_gap)]
+  for at in 0..site_size {
+    limit = if rng.chance(0.5) { 2 } else { widest_gap }
+    coordinates.push(coordinates[at] + rng.between(1, limit))
+  }
+
+  coordinates
+}
+
+// A site of any size, which is usually too wide for the model.
+pub fn wide_site(seed: u64, max_points: Int) -> Site {
+  var rng = random.new(seed)
+  site = crowded_site(edit rng, max_points)
+  moved(site, scattered_coordinates(edit rng), scattered_coordinates(edit rng))
+}
