@@ -1,0 +1,57 @@
+import /src/grid { Grid }
+import /src/model
+import /src/planner
+import /src/report { describe }
+import /src/site { parse }
+
+fn report_for(station: Site) -> Text { describe(station, planner.plan(station, Grid.new(station))) }
+
+test "the report on a site of any size keeps the rules" (seed: u64) {
+  station = model.wide_site(seed, max_points: 9)
+  expect check(station, report_for(station)) succeeds
+}
+
+const hut = """
+  floor 0 0 100 100
+  panel 0 0
+  tray 0 0 10 0
+  point 60 0 pump
+  point 45 30 lamp
+
+  """
+
+test "the audit finds each kind of mistake in a report" {
+  cases: List<(Str, Str, Fault)> = [
+    ("to (45, 30)", "to (45)", :unreadable),
+    ("to (45, 30)", "to (46, 29)", :slanted_run),
+    ("to (45, 30)", "to (45, 31)", :wrong_length),
+    ("New tray\n", "New tray\n  (20, 0) to (21, 0) 1 cm\n", :listed_twice),
+    ("New tray\n", "New tray\n  (20, 0) to (20, 1) 1 cm\n", :dead_end),
+    ("New tray\n", "New tray\n  (20, 5) to (20, 6) 1 cm\n", :not_a_tree),
+    ("New tray\n", "New tray\n  (44, 0) to (44, 1) 1 cm\n  (44, 1) to (45, 1) 1 cm\n", :not_a_tree),
+    ("75 cm", "30 cm", :wrong_cables),
+    ("tee at", "elbow at", :wrong_fittings),
+    ("80 cm", "90 cm", :wrong_parts),
+  ]
+  station = parse(hut)
+  for (right, wrong, fault) in cases {
+    expect check(station, report_for(station).replace(right, wrong)) fails fault
+  }
+}
+
+test "the audit refuses the report on a slightly different site" {
+  cases: List<(Str, Str, Fault)> = [
+    ("100 100", "100 29", :not_clear),
+    ("panel", "forbid 45 10 50 10 vent\npanel", :not_clear),
+    ("0 0 10 0", "0 0 11 0", :laid_over_existing),
+    ("0 0 10 0", "0 0 9 0", :not_existing),
+  ]
+  for (planned, real, fault) in cases {
+    expect check(parse(hut.replace(planned, real)), report_for(parse(hut))) fails fault
+  }
+}
+
+test "the audit finds a way that's only 1 cm wide" {
+  (wall, wall_with_gap) = ("forbid 0 20 100 20 wall", "forbid 0 20 6 20 a\nforbid 8 20 100 20 b")
+  expect check(parse(hut + wall_with_gap), report_for(parse(hut + wall))) fails Fault.point_left_out
+}
