@@ -1,7 +1,7 @@
 // The grid through a site's important coordinates. Its lines pass through the panel, the points,
 // the walls and the ends of existing trays, and 1 cm outside each forbidden area. Nothing changes
 // between two neighboring lines, so keeping to the grid never makes a route longer.
-part proofs/grid_ways
+part proofs/grid_pieces, proofs/grid_ways
 
 import ./geometry { Axis, Coordinate, Direction, Rect, Spot }
 import ./rules {
@@ -95,18 +95,6 @@ spec fn column_of(node: Int, width: Int) -> Int {
 spec fn row_of(node: Int, width: Int) -> Int {
   opaque
   if width > 0 { node / width } else { 0 }
-}
-
-// Just one node has a given column and row.
-proof fn numbering(column: Int, row: Int, width: Int) {
-  require 0 <= column < width and row >= 0
-  claim column_of(row * width + column, width) == column
-    and row_of(row * width + column, width) == row
-  claim every node: Int {
-    if column_of(node, width) == column and row_of(node, width) == row {
-      node == row * width + column
-    }
-  }
 }
 
 pub fn Grid.new(site: Site) -> Grid {
@@ -322,48 +310,4 @@ pub spec fn Grid.allows(self, site: Site, piece: Rect, is_new: Bool) -> Bool {
   @is_piece(piece)
     and is_new == not is_existing(site, piece)
     and (not is_new or is_clear(site, piece))
-}
-
-pub proof fn step_is_allowed(grid: Grid, site: Site, from: Int, direction: Direction) {
-  require grid.fits(site) and grid.passage(from, direction) is not :blocked
-  claim grid.allows(
-    site,
-    run_between(grid.spot_of(from), grid.spot_of(grid.neighbor(from, direction))),
-    is_new: grid.passage(from, direction) is :open,
-  )
-
-  first = min(from, grid.neighbor(from, direction))
-  width = grid.xs.size
-  (column, row) = (column_of(first, width), row_of(first, width))
-  piece = run_between(grid.spot_of(from), grid.spot_of(grid.neighbor(from, direction)))
-  prove first == row * width + column
-  if direction is :east | :west {
-    prove grid.passage(from, direction) == east_of(site, grid.xs, grid.ys, first)
-    numbering(column + 1, row, width)
-  } else {
-    prove grid.passage(from, direction) == north_of(site, grid.xs, grid.ys, first)
-    numbering(column, row + 1, width)
-  }
-
-  prove grid.is_piece(piece)
-  prove grid.passage(from, direction) == passage_along(site, piece)
-}
-
-pub proof fn pieces_meet_at_ends(grid: Grid, a: Rect, b: Rect) {
-  require grid.is_piece(a) and grid.is_piece(b)
-  claim a == b or meet_only_at_ends(a, b)
-  claim a == b or every tray: Centimeter { not (lies_within(tray, a) and lies_within(tray, b)) }
-}
-
-// Nothing changes along a piece, so what holds of it holds of each centimeter.
-pub proof fn allowed_throughout(
-  grid: Grid,
-  site: Site,
-  piece: Rect,
-  is_new: Bool,
-  tray: Centimeter,
-) {
-  require grid.fits(site) and grid.allows(site, piece, is_new) and lies_within(tray, piece)
-  claim is_new == not is_existing(site, tray)
-  claim if is_new { is_clear(site, tray) }
 }

@@ -116,14 +116,14 @@ pub fn plan(site: Site, grid: Grid) -> Layout {
   proof cables.tray_is_allowed(network, site, grid)
   parts = Parts.of(network, site.trays)
 
-  // The proof doesn't lean on the check below, which can't fail in a program that's been proved.
+  // This comes before the check below, so that the proof can't lean on it.
   prove every straight in parts.straights {
     every area in site.forbidden { rules.are_apart(straight, area.rect) }
   } by {
     rules.apart_by_centimeters(straight, area.rect)
   }
 
-  // This doesn't rely on the grid, so that a mistake there can't put tray in a fuel store.
+  // Even in a build that hasn't been proved, a mistake in the grid can't put tray in a fuel store.
   if not keeps_out(parts.straights, site.forbidden) { panic("new tray enters a forbidden area") }
   Layout {
     parts,

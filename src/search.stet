@@ -132,6 +132,7 @@ pub fn Search.start_at(edit self, node: Node) {
 pub fn Search.start_with(edit self, visit: Visit) { @offer(visit, visit.state) }
 
 fn Search.offer(edit self, visit: Visit, previous: State) {
+  // Otherwise the state would still count as unreached.
   require visit.cost.new_length < unreached.new_length
   claim @has_only_grown(old self) and @has_reached(visit.state)
   claim every state: State {
