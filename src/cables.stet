@@ -207,7 +207,6 @@ fn add_cable(
   var stop = network.find(grid.spot(node)) else panic("the loop ended on the network")
   for at, arrival in reverse missing {
     invariant is_laid_on(network, site, grid) and (old network).stops.is_prefix_of(network.stops)
-    invariant stop < network.stops.size
     invariant network.stops[stop].spot
       == grid.spot_of(if at < missing.size { missing[at].to } else { node })
 

@@ -116,13 +116,14 @@ pub fn Grid.new(site: Site) -> Grid {
         passage == if is_done { east_of(site, xs, ys, node) } else { :blocked }
       }
 
-      proof numbering(column, row, xs.size)
+      proof numbering(column, row, xs.size)  // Only this node changes.
       piece = Rect { west: xs[column], south: y, east: xs[column + 1], north: y }
       eastward[row * xs.size + column] = line.passage(piece)
     }
   }
 
   for column, x in xs {
+    // The columns to the west are done, and the rest are still blocked.
     invariant every node, passage in northward {
       passage
         == if column_of(node, xs.size) < column { north_of(site, xs, ys, node) } else { :blocked }
@@ -136,7 +137,7 @@ pub fn Grid.new(site: Site) -> Grid {
         passage == if is_done { north_of(site, xs, ys, node) } else { :blocked }
       }
 
-      proof numbering(column, row, xs.size)
+      proof numbering(column, row, xs.size)  // Only this node changes.
       piece = Rect { west: x, south: ys[row], east: x, north: ys[row + 1] }
       northward[row * xs.size + column] = line.passage(piece)
     }
@@ -159,7 +160,6 @@ fn important_coordinates(site: Site) -> (List<Coordinate>, List<Coordinate>) {
 
   rects = site.floors + site.trays + site.forbidden.map(area => area.rect.with_margin())
   for at, rect in rects {
-    invariant xs.size > 0 and ys.size > 0
     invariant every done in rects[..at] { has_lines_around(done, 0, xs, ys) }
 
     xs.extend([rect.west, rect.east])
@@ -232,7 +232,6 @@ pub fn Grid.node_at(self, spot: Spot) -> Node {
   column = @xs.partition_point(x => x < spot.x)
   row = @ys.partition_point(y => y < spot.y)
   if @xs[column] != spot.x or @ys[row] != spot.y { panic("the spot isn't on the grid") }
-  prove column == line_for(@xs, spot.x) and row == line_for(@ys, spot.y)
   proof numbering(column, row, @xs.size)
   row * @xs.size + column
 }

@@ -23,10 +23,6 @@ pub fn improve(site: Site, grid: Grid, take network: Network) -> Network {
   var branches = Branches.of(network, site)
   loop {
     invariant network.new_length < (old network).new_length or identical(network, old network)
-    invariant is_laid_on(network, site, grid)
-    invariant every point in site.points {
-      if (old network).reaches(point.spot) { network.reaches(point.spot) }
-    }
 
     length_before = network.new_length
     for spot in branches.forks(network) {

@@ -199,12 +199,6 @@ pub fn Search.spread(edit self, grid: Grid, visit: Visit) {
       @has_stepped(grid, visit.state / 2, done, visit.state % 2)
     }
 
-    invariant every state: State {
-      if @starts_at(state) { (old self).starts_at(state) }
-    }
-
-    invariant if (old self).keeps_to(grid) { @keeps_to(grid) }
-
     step = grid.step(node_of(visit.state), direction) else continue
     cost = visit.cost.plus(Cost { new_length: if step.is_new { step.length } else { 0 } })
     @offer(Visit { state: states_of(step.to)[visit.state % 2], cost }, visit.state)
@@ -230,11 +224,6 @@ pub fn Search.route_to(self, end: State) -> Route {
 
   var state = end, nodes: List<Node> = [node_of(end)]
   while @previous[state] != state {
-    invariant nodes.first() == node_of(end) and nodes.last() == node_of(state)
-    invariant every grid: Grid {
-      if @keeps_to(grid) and @has_reached(end) { @has_reached(state) and grid.leads_back(nodes) }
-    }
-
     state = @previous[state]
     if nodes.last() != node_of(state) { nodes.push(node_of(state)) }
   }

@@ -62,19 +62,6 @@ proof fn centimeter_is_allowed(tray: Centimeter, network: Network, site: Site, g
     } by {
       pieces_meet_at_ends(grid, network.piece(stop), network.piece(network.stops[at]))
     }
-
-    count_differs_at(
-      network.stops,
-      at,
-      stop => stop.is_new and lies_within(tray, network.piece(stop)),
-      _ => false,
-    )
-    count_differs_at(
-      network.stops,
-      at,
-      stop => not stop.is_new and lies_within(tray, network.piece(stop)),
-      _ => false,
-    )
   }
 }
 
@@ -88,10 +75,6 @@ pub proof fn route_joins(before: Proposal, after: Proposal, grid: Grid, panel: I
 
   claim every node in route { after.joins(grid, panel, node) }
   decreases route.size
-
-  prove every region: List<Node> {
-    if after.stays_in(grid, region) { before.stays_in(grid, region) }
-  }
 
   if route.size > 1 {
     route_joins(before, after, grid, panel, route[1..])

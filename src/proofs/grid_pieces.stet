@@ -24,18 +24,13 @@ pub proof fn step_is_allowed(grid: Grid, site: Site, from: Int, direction: Direc
   first = min(from, grid.neighbor(from, direction))
   width = grid.xs.size
   (column, row) = (column_of(first, width), row_of(first, width))
-  piece = run_between(grid.spot_of(from), grid.spot_of(grid.neighbor(from, direction)))
-  prove first == row * width + column
+
+  // The other end is in the next column, or the next row.
   if direction is :east | :west {
-    prove grid.passage(from, direction) == east_of(site, grid.xs, grid.ys, first)
     numbering(column + 1, row, width)
   } else {
-    prove grid.passage(from, direction) == north_of(site, grid.xs, grid.ys, first)
     numbering(column, row + 1, width)
   }
-
-  prove grid.is_piece(piece)
-  prove grid.passage(from, direction) == passage_along(site, piece)
 }
 
 pub proof fn pieces_meet_at_ends(grid: Grid, a: Rect, b: Rect) {

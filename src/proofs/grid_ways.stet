@@ -38,9 +38,14 @@ proof fn follows_centimeter(grid: Grid, site: Site, from: Spot, to: Spot) {
   prove can_pass(site, to, from)
 
   if from.x < to.x { follows_east(grid, site, from, to) }
-  if to.x < from.x { follows_east(grid, site, to, from) }
   if from.y < to.y { follows_north(grid, site, from, to) }
-  if to.y < from.y { follows_north(grid, site, to, from) }
+
+  // A move west or south is one of those, backward.
+  if to.x < from.x {
+    follows_east(grid, site, to, from)
+  } else if to.y < from.y {
+    follows_north(grid, site, to, from)
+  }
 }
 
 spec fn Grid.goes(self, from: Spot, direction: Direction, to: Spot) -> Bool {
@@ -55,15 +60,10 @@ proof fn follows_east(grid: Grid, site: Site, from: Spot, to: Spot) {
 
   (xs, ys) = (grid.xs, grid.ys)
   (column, row) = (line_for(xs, from.x), line_for(ys, from.y))
-  prove to.x == from.x + 1 and to.y == from.y
   if line_for(xs, to.x) != column {
-    is_within_lines(site, xs, ys, from, to)
-    prove line_for(xs, to.x) == column + 1
     piece = run_between(Spot { x: xs[column], y: ys[row] }, Spot { x: xs[column + 1], y: ys[row] })
     moves_onto_lines(site, xs, ys, run_between(from, to), piece)
     numbering(column, row, xs.size)
-    prove grid.node_for(from) < grid.eastward.size
-    prove grid.eastward[grid.node_for(from)] == passage_along(site, piece)
   }
 }
 
@@ -81,7 +81,6 @@ proof fn follows_north(grid: Grid, site: Site, from: Spot, to: Spot) {
     piece = run_between(Spot { x: xs[column], y: ys[row] }, Spot { x: xs[column], y: ys[row + 1] })
     moves_onto_lines(site, xs, ys, run_between(from, to), piece)
     numbering(column, row, xs.size)
-    prove grid.node_for(from) < grid.northward.size
     prove grid.northward[grid.node_for(from)] == passage_along(site, piece)
   }
 }
