@@ -38,3 +38,5 @@
 - Equipment in a forbidden area, or outside the floor, is connected only if existing tray reaches it.
   Otherwise it's listed as not connected, with the reason, and isn't an error in the plan.
 - Two points can't have the same name, and case counts. A control character in a name prints as �.
+- The map shades a forbidden area only where it's on the floor. Unused tray is dashed only along
+  straight stretches, so at its ends, bends and junctions it looks like reused tray.

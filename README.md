@@ -97,21 +97,42 @@ A plan with 200 points, no two in line, takes about 2 seconds. One with 750 take
 
 ## What's proved, and what's tested
 
-**Proved**
-- The network is a tree, so each grid spot on it has exactly one route to the panel.
-- The straight lengths add up to the network's new tray, with each piece counted once.
-- Each cable's length is that of its whole route, shared tray included.
-- A replacement is accepted only if it uses less new tray. Otherwise the network stays as it was.
+**Proved,** of every layout that the planner returns. The claims are on `plan` in src/planner.stet,
+on `Network` in src/network.stet and in src/improve.stet, and src/rules.stet defines their terms.
+- The parts and the cables come from one network, which is a tree with the panel at its root. Its
+  pieces run east to west or north to south, and meet only at their ends, so each point on it has
+  exactly one route to the panel. Existing tray that isn't in the network may still form loops.
+- The lists of new and reused tray give just that network, with each centimeter once, and the straight
+  lengths add up to its new tray.
+- Just the points on the network get a cable, and each cable is as long as its whole route, shared tray
+  included. The other points are listed without one.
+- New tray stays on the floor, touches no forbidden area, and isn't laid where there's tray already.
+  Tray that's listed as reused exists.
+- The network that's first grown has every point that tray could reach, by any right-angled way in
+  whole centimeters, on the grid or off it. That replacements keep those points is checked, as below.
+- A replacement is accepted only if it uses less new tray. Otherwise the network stays as it was. The
+  saving is the difference between the first network's new tray and the last one's.
+
+The proofs start once the plan has been read, and stop before anything is printed. They don't show
+that the planner always finishes, or never panics.
 
 **Checked on every run,** which stops before printing anything if one fails
-- No new tray touches a forbidden area.
-- A replacement never drops a point.
+- A replacement never drops a point. So that each reachable point gets a cable in the end rests on
+  this check as well as on the proof.
+- No new tray touches a forbidden area. The proof of that doesn't rely on this check.
 
-**Only tested,** on random small sites against a model that works a centimeter at a time
-- Just the points that can be reached get a cable, and pieces of tray meet only at grid spots.
-- New tray stays on the floor, and existing tray is never counted as new.
-- The elbows and tees are those that the layout needs.
+**Only tested**
+- The elbows and tees are those that the layout needs, and the straight lengths end at them.
+- The network has no dead end, and no tray offers a cable a shorter route.
 - With one or two points, no layout needs less new tray. With more, no one straight length could be
   swapped for less.
+- The printed runs, fittings, parts list, cables and totals agree with each other and with the plan.
+- Each character of the map shows the tray in the lists, or what the plan has there.
+- Reading the plan, the reason that a point isn't connected, the exit codes, the map's scale and the
+  preference for fewer bends. These have only examples.
 
-Reading the plan, printing the report and drawing the map are only tested, mostly by examples.
+| Test | What it checks | On which sites |
+|-|-|-|
+| src/model.tests, a centimeter at a time | The layout, and how short it is | Random ones 14 cm across, on both sides of 0 and at the limits |
+| test/audit.stet | The printed report, but not how short the layout is | Random ones up to thousands of kilometers across, and by the built program, two with 200 points |
+| src/drawing.tests | The map | Both kinds of random ones |
