@@ -1,6 +1,6 @@
 // Checks a printed report against its site, by the rules in NOTES.md. It calls none of the
 // planner's functions, and unlike the model in src/, it can take a site of any size.
-import /src/geometry { Rect, Spot }
+import /src/geometry { Coordinate, Rect, Spot }
 import /src/site { Site }
 
 pub type Fault =
@@ -53,6 +53,7 @@ fn read_run(row: Str) -> Rect {
   numbers =
     row.words().filter_map(word => word.trim_prefix("(").trim_suffix(")").replace(",", "").to_int())
   [west, south, east, north, length] = numbers else fail Fault.unreadable
+  if numbers[..4].any(number => Coordinate.of(number) is none) { fail Fault.unreadable }
   if west > east or south > north { fail Fault.unreadable }
   if (west == east) == (south == north) { fail Fault.slanted_run }
   run = Rect { west, south, east, north }
@@ -87,7 +88,7 @@ fn ends_of(rect: Rect) -> [Spot; 2] {
 fn lines_near(coordinates: [Int]) -> List<Int> {
   var lines = Set<Int>()
   for coordinate in coordinates { lines.extend([coordinate - 1, coordinate, coordinate + 1]) }
-  lines.keys().sorted()
+  lines.keys().filter(line => Coordinate.of(line) is not none).sorted()
 }
 
 // Every link in each rectangle. One that's in two of them is listed twice.

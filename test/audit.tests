@@ -23,6 +23,7 @@ const hut = """
 test "the audit finds each kind of mistake in a report" {
   cases: List<(Str, Str, Fault)> = [
     ("to (45, 30)", "to (45)", :unreadable),
+    ("to (45, 30)", "to (45, 2147483647)", :unreadable),
     ("to (45, 30)", "to (46, 29)", :slanted_run),
     ("to (45, 30)", "to (45, 31)", :wrong_length),
     ("New tray\n", "New tray\n  (20, 0) to (21, 0) 1 cm\n", :listed_twice),
