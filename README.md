@@ -124,8 +124,8 @@ that the planner always finishes, or never panics.
 **Only tested**
 - The elbows and tees are those that the layout needs, and the straight lengths end at them.
 - The network has no dead end, and no tray offers a cable a shorter route.
-- With one or two points, no layout needs less new tray. With more, no one straight length could be
-  swapped for less.
+- Replacements are found. With one or two points, no layout needs less new tray. With more, no one
+  straight length could be swapped for less.
 - The printed runs, fittings, parts list, cables and totals agree with each other and with the plan.
 - Each character of the map shows the tray in the lists, or what the plan has there.
 - Reading the plan, the reason that a point isn't connected, the exit codes, the map's scale and the
