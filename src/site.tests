@@ -49,3 +49,9 @@ expect parse("floor 0 0 1 1") fails ParseError.no_panel
 test "a name can't hold a control character" {
   expect parse("floor 0 0 1 1\npanel 0 0\npoint 1 1 a\u{1b}b").points[0].name == "a\u{fffd}b"
 }
+
+test "a carriage return on its own doesn't hide the line after it" {
+  before = each("point 9 0 lamp", "# The stores")
+  station = parse("floor 0 0 9 9\npanel 0 0\n{before}\rforbid 4 0 5 5 fuel\n")
+  expect station.forbidden.map(area => area.name) == ["fuel"]
+}
