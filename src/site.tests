@@ -1,3 +1,6 @@
+import random
+import ./model
+
 test "every kind of line is read, in any order" {
   text = """
     # A hut
@@ -54,4 +57,38 @@ test "a carriage return on its own doesn't hide the line after it" {
   before = each("point 9 0 lamp", "# The stores")
   station = parse("floor 0 0 9 9\npanel 0 0\n{before}\rforbid 4 0 5 5 fuel\n")
   expect station.forbidden.map(area => area.name) == ["fuel"]
+}
+
+fn corners_of(rect: Rect) -> Text { "{rect.west} {rect.north} {rect.east} {rect.south}" }
+
+fn lines_for(site: Site) -> List<Text> {
+  site.points.map(point => "point {point.spot.x} {point.spot.y} {point.name}")
+    + site.forbidden.map(area => "forbid {corners_of(area.rect)} {area.name}")
+    + site.trays.map(tray => "tray {corners_of(tray)}")
+    + site.floors.map(floor => "floor {corners_of(floor)}")
+    + ["panel {site.panel.x} {site.panel.y}"]
+}
+
+// Everything after which Unicode says that a new line has to begin.
+const line_endings: List<Text> = [
+  "\n",
+  "\r\n",
+  "\r",
+  "\u{b}",
+  "\u{c}",
+  "\u{85}",
+  "\u{2028}",
+  "\u{2029}",
+]
+
+test "a site that's written out is read back whole, however its lines end" (seed: u64) {
+  site = model.random_site(seed, max_points: 9)
+  var rng = random.new(seed), text = if seed % 2 == 0 { "" } else { "\u{feff}" }
+  for item in lines_for(site) {
+    for line in [["", "# A comment", " \t"][rng.below(3)], item] {
+      text.add("{line}{line_endings[rng.below(line_endings.size)]}")
+    }
+  }
+
+  expect parse(text) == site
 }
