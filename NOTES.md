@@ -37,6 +37,7 @@
 - Points may share a spot, with each other or with the panel. A cable may be 0 cm long.
 - Equipment in a forbidden area, or outside the floor, is connected only if existing tray reaches it.
   Otherwise it's listed as not connected, with the reason, and isn't an error in the plan.
+- A line of the plan ends at any of Unicode's line breaks, such as LF, CR LF or CR alone, in any mix.
 - Two points can't have the same name, and case counts. A control character in a name prints as �.
 - The map shades a forbidden area only where it's on the floor. Unused tray is dashed only along
   straight stretches, so at its ends, bends and junctions it looks like reused tray.

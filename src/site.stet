@@ -1,5 +1,6 @@
 // The station as the electrician describes it, and the text format for that.
 import printf
+import unicode
 import ./geometry { Coordinate, Rect, Spot, max_coordinate }
 
 pub data Point { name: Text, spot: Spot }
@@ -49,7 +50,7 @@ type Draft {
 
 pub fn parse(text: Str) -> Site {
   var draft = Draft {}
-  for index, line in text.lines() {
+  for index, line in lines_of(text) {
     words = line.words().list()
 
     // A comment takes a whole line, so that a point can be called "pump #2".
@@ -66,6 +67,16 @@ pub fn parse(text: Str) -> Site {
     forbidden: draft.forbidden,
     trays: draft.trays,
   }
+}
+
+// A name or a comment takes the rest of its line, so it would swallow the next item if a line break
+// were missed. `lines` knows only LF and CR LF.
+fn lines_of(text: Str) -> List<Str> {
+  text.lines().flat_map(line => unicode.split_where(line, char => is_line_break(char)))
+}
+
+fn is_line_break(char: Char) -> Bool {
+  char is '\r' | '\u{b}' | '\u{c}' | '\u{85}' | '\u{2028}' | '\u{2029}'
 }
 
 fn Draft.add(edit self, keyword: Str, words: [Str]) {
