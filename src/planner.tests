@@ -1,5 +1,6 @@
 // Checks each of the rules in NOTES.md against the model, on random sites.
 import ./model { costs_from, existing_units, open_units, random_site, units_at, units_in }
+import ./site { parse }
 
 fn planned(seed: u64, max_points: Int = 9) -> (Site, Layout) {
   site = random_site(seed, max_points)
@@ -75,4 +76,30 @@ test "the last check refuses tray that crosses or grazes a forbidden area" {
   areas = [ForbiddenArea { name: "fuel", rect: Rect { west: 10, south: 10, east: 20, north: 20 } }]
   y = each(9, 10, 15, 20, 21)
   expect keeps_out([Rect { west: 0, south: y, east: 30, north: y }], areas) == (y is 9 | 21)
+}
+
+// Returns the new tray, the elbows and the tees for a panel at (0, 0).
+fn parts_for(items: Str) -> (Int, Int, Int) {
+  station = parse("floor -200 -200 200 200\npanel 0 0\n{items}")
+  layout = plan(station, Grid.new(station))
+  elbows = layout.parts.fittings.count(fitting => fitting.kind == :elbow)
+  (layout.new_length(), elbows, layout.parts.fittings.size - elbows)
+}
+
+test "a run goes straight on past a point, if turning there would take another elbow" {
+  expect parts_for("point 100 0 a\npoint 200 {each(100, -100)} b") == (300, 1, 0)
+}
+
+test "new tray meets the end of an existing one in line, if that saves an elbow" {
+  tray = each("0 0 -50 0", "0 0 0 -50", "100 100 150 100", "100 100 100 150")
+  expect parts_for("tray {tray}\npoint 100 100 a") == (200, 1, 0)
+}
+
+test "no tee is added just to avoid the corners of an existing tray" {
+  hook = "tray 0 0 0 100\ntray 0 100 100 100\ntray 100 100 100 80"
+  expect parts_for("{hook}\ntray 0 0 200 0\npoint 100 40 a") == (40, 0, 0)
+}
+
+test "two replacement branches meet in line, if that saves an elbow" {
+  expect parts_for("point 50 10 a\npoint -80 -60 b\npoint 50 -20 c") == (220, 1, 1)
 }
