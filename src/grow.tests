@@ -1,3 +1,5 @@
+import ./model { Unit, bends_made, best_route, existing_units, open_units, random_site, units_in }
+import ./parts { Parts }
 import ./site
 
 // Returns the length of new tray, and of each cable.
@@ -34,4 +36,27 @@ test "existing tray leads through a forbidden area, and off the floor" {
 test "cables take the shorter way around a ring of existing tray" {
   ring = "tray 0 0 100 0\ntray 100 0 100 100\ntray 100 100 0 100\ntray 0 100 0 0"
   expect lengths("{ring}\npoint 100 90 a\npoint 90 100 b") == (0, [190, 190])
+}
+
+fn new_units(station: Site, grid: Grid) -> Set<Unit> {
+  Set.of(units_in(Parts.of(grow(station, grid), station.trays).straights))
+}
+
+// Whether the points can be put in an order in which each took the best route there was.
+fn took_best_routes(station: Site, grid: Grid) -> Bool {
+  (open, existing, laid) = (open_units(station), existing_units(station), new_units(station, grid))
+  station.points.is_empty() or station.points.any(last => {
+    earlier = Site { ..station, points: station.points.filter(point => point != last) }
+    laid_earlier = new_units(earlier, grid)
+    (tray, added) = (existing.union(laid_earlier), laid.difference(laid_earlier).keys())
+    best = best_route(station.panel, last.spot, paid: open, free: tray, tray) else (0, 0)
+    laid.has_all(laid_earlier)
+      and (added.size, bends_made(tray, added)) == best
+      and took_best_routes(earlier, grid)
+  })
+}
+
+test "each branch takes the least new tray, and then makes the fewest bends" (seed: u64) {
+  station = random_site(seed, max_points: 4)
+  expect took_best_routes(station, Grid.new(station))
 }

@@ -69,6 +69,55 @@ pub fn costs_from(start: Spot, paid: Set<Unit>, free: Set<Unit> = Set()) -> Map<
   costs
 }
 
+// Whether tray runs both ways at a spot, as at an elbow or a junction.
+fn is_bend(spot: Spot, has_tray: fn(Unit) -> Bool) -> Bool {
+  [east, north, west, south] = units_at(spot)
+  (has_tray(east) or has_tray(west)) and (has_tray(north) or has_tray(south))
+}
+
+// Whether adding some units to the tray makes a bend at a spot that had none.
+fn makes_bend(spot: Spot, tray: Set<Unit>, added: [Unit]) -> Bool {
+  is_bend(spot, unit => tray.has(unit) or added.has(unit))
+    and not is_bend(spot, unit => tray.has(unit))
+}
+
+pub fn bends_made(tray: Set<Unit>, added: [Unit]) -> Int {
+  Set.of(added.flat_map(unit => [unit.0, unit.1])).count(spot => makes_bend(spot, tray, added))
+}
+
+// The start of a route. Its cost is its paid units, and the bends that it makes behind its end.
+type Walk { cost: (Int, Int), end: Spot, last_unit: List<Unit> }
+
+fn is_cheaper(a: Walk, b: Walk) -> Bool { a.cost < b.cost }
+
+// The fewest paid units that join two spots, and the fewest bends that so few make in the tray.
+pub fn best_route(
+  from: Spot,
+  to: Spot,
+  paid: Set<Unit>,
+  free: Set<Unit>,
+  tray: Set<Unit>,
+) -> (Int, Int)? {
+  var seen = Set<(Spot, List<Unit>)>(), waiting = Heap<Walk>(), costs = List<(Int, Int)>()
+  waiting.push(Walk { cost: (0, 0), end: from, last_unit: [] }, is_cheaper)
+  while waiting.pop(is_cheaper) is some(walk) {
+    if not seen.add((walk.end, walk.last_unit)) { continue }
+    (length, bends) = walk.cost
+    if walk.end == to {
+      costs.push((length, bends + Int(makes_bend(to, tray, walk.last_unit))))
+    }
+
+    for unit in units_at(walk.end).filter(unit => free.has(unit) or paid.has(unit)) {
+      is_bent = makes_bend(walk.end, tray, walk.last_unit + [unit])
+      cost = (length + Int(not free.has(unit)), bends + Int(is_bent))
+      end = if unit.0 == walk.end { unit.1 } else { unit.0 }
+      waiting.push(Walk { cost, end, last_unit: [unit] }, is_cheaper)
+    }
+  }
+
+  costs.min()
+}
+
 fn random_spot(edit rng: random.Rng) -> Spot {
   Spot { x: rng.below(site_size), y: rng.below(site_size) }
 }
