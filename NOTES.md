@@ -26,8 +26,10 @@
 
 ## Other rules
 
-- Among routes that need the same new tray, the one with fewer bends is preferred. Any saving of tray
-  wins over fewer fittings or shorter cables.
+- Among routes that need the same new tray, the one that makes fewer bends is preferred. A bend is a
+  new elbow or junction, even at the route's ends, and the corners of existing tray don't count.
+  Branches are chosen one at a time, so another layout with as much tray may need fewer fittings.
+- A branch that needs less new tray always wins over one with fewer fittings or shorter cables.
 - Once the new tray is chosen, each cable takes the shortest way through the new and existing trays.
   Existing trays may form loops, and the parts of them that no cable uses aren't in the network.
 - Fittings depend only on the tray's shape. A cable drops out at its point, or at the panel, with no

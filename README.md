@@ -126,13 +126,15 @@ that the planner always finishes, or never panics.
 - The network has no dead end, and no tray offers a cable a shorter route.
 - Replacements are found. With one or two points, no layout needs less new tray. With more, no one
   straight length could be swapped for less.
+- No route between a branch's two ends takes the same new tray and makes fewer bends, when it's chosen.
 - The printed runs, fittings, parts list, cables and totals agree with each other and with the plan.
 - Each character of the map shows the tray in the lists, or what the plan has there.
-- Reading the plan, the reason that a point isn't connected, the exit codes, the map's scale and the
-  preference for fewer bends. These have only examples.
+- A plan is read as it was written, however its lines end.
+- The mistakes that a plan is refused for, the reason that a point isn't connected, the exit codes and
+  the map's scale. These have only examples.
 
 | Test | What it checks | On which sites |
 |-|-|-|
-| src/model.tests, a centimeter at a time | The layout, and how short it is | Random ones 14 cm across, on both sides of 0 and at the limits |
+| src/model.tests, a centimeter at a time | The layout, its bends, and how short it is | Random ones 14 cm across, on both sides of 0 and at the limits |
 | test/audit.stet | The printed report, but not how short the layout is | Random ones up to thousands of kilometers across, and by the built program, two with 200 points |
 | src/drawing.tests | The map | Both kinds of random ones |

@@ -1,6 +1,7 @@
 // The first network, which grows from the panel a branch at a time.
+import ./arms { Arms }
 import ./cables { Proposal, is_laid_on }
-import ./geometry { Spot }
+import ./geometry { Rect, Spot }
 import ./grid { Grid, misses_no_way }
 import ./network { Network }
 import ./rules { is_way }
@@ -23,8 +24,8 @@ pub fn grow(site: Site, grid: Grid) -> Network {
   claim reaches_all_it_can(result, site)
 
   var waiting = Set.of(site.points.map(point => grid.node_at(point.spot)))
-  var proposal = Proposal.new(), search = Search.new(grid)
-  search.start_at(grid.node_at(site.panel))
+  var proposal = Proposal.new(), search = Search.new(grid), arms = Arms.new(grid, site.trays)
+  search.start_at(arms, grid.node_at(site.panel))
   spec panel = grid.node_for(site.panel)
 
   // One search serves all the points. A new branch only lowers costs, and only near itself.
@@ -45,12 +46,16 @@ pub fn grow(site: Site, grid: Grid) -> Network {
       proposal.joins(grid, panel, node) or any other in waiting { other == node }
     }
 
-    search.spread(grid, visit)
+    search.spread(grid, arms, visit)
     if waiting.swap_remove(node_of(visit.state)) {
       branch = search.route_to(visit.state).nodes
       spec before = proposal
       proposal.add_route(branch)
       proof cables.route_joins(before, proposal, grid, panel, branch)
+      for at in 1..branch.size {
+        arms.lay(grid, Rect.between(grid.spot(branch[at - 1]), grid.spot(branch[at])))
+      }
+
       spec spread = search
       for node in branch {
         invariant search.keeps_to(grid) and search.has_only_grown(spread)
@@ -58,7 +63,7 @@ pub fn grow(site: Site, grid: Grid) -> Network {
           if search.starts_at(state) { proposal.joins(grid, panel, state / 2) }
         }
 
-        search.start_at(node)
+        search.start_at(arms, node)
       }
     }
   }

@@ -3,6 +3,7 @@
 // Replacing one branch at a time gets stuck as soon as a run has turned the wrong corner for its
 // neighbor to share it. So the branches that meet at a fork are cut out together, and what remains
 // is joined again in the best way there is. That covers replacing just one of them, too.
+import ./arms { Arms }
 import ./branches { Branches, Cut }
 import ./cables { Proposal, is_laid_on }
 import ./grid { Grid }
@@ -20,7 +21,7 @@ pub fn improve(site: Site, grid: Grid, take network: Network) -> Network {
   }
 
   var searches = Searches.new(grid)
-  var branches = Branches.of(network, site)
+  var branches = Branches.of(network, site), arms = Arms.of(site, grid, network)
   loop {
     invariant network.new_length < (old network).new_length or identical(network, old network)
 
@@ -28,8 +29,9 @@ pub fn improve(site: Site, grid: Grid, take network: Network) -> Network {
     for spot in branches.forks(network) {
       fork = network.find(spot) else continue  // An earlier replacement may have moved it.
       for cut in branches.cuts_at(fork) {
-        if replace_branches(site, grid, edit network, cut, edit searches) {
+        if replace_branches(site, grid, edit network, cut, edit arms, edit searches) {
           branches = Branches.of(network, site)
+          arms = Arms.of(site, grid, network)
           break
         }
       }
@@ -45,6 +47,7 @@ fn replace_branches(
   grid: Grid,
   edit network: Network,
   cut: Cut,
+  edit arms: Arms,
   edit searches: Searches,
 ) -> Bool {
   proved require grid.fits(site) and is_laid_on(network, site, grid)
@@ -62,7 +65,7 @@ fn replace_branches(
     if (old network).reaches(point.spot) { network.reaches(point.spot) }
   }
 
-  routes = searches.rejoin(grid, network, cut) else return false
+  routes = searches.rejoin(grid, edit arms, network, cut) else return false
   var proposal = without(grid, network, cut)
   for route in routes { proposal.add_route(route.nodes) }
   candidate = cables.pull(site, grid, proposal)

@@ -55,6 +55,11 @@ pub spec fn Network.piece(self, stop: Stop) -> Rect {
   run_between(stop.spot, (@stops.get(stop.parent) else stop).spot)
 }
 
+// The new ones among the pieces that lead from these stops to their parents.
+pub fn Network.new_pieces(self, stops: [Stop]) -> List<Rect> {
+  stops.filter(stop => stop.is_new).map(stop => Rect.between(stop.spot, @stops[stop.parent].spot))
+}
+
 // How many of the new pieces, or of the existing ones, include this centimeter of tray.
 pub spec fn Network.times_laid(self, tray: Rect, is_new: Bool) -> Int {
   @stops.count(stop => stop.is_new == is_new and lies_within(tray, @piece(stop)))

@@ -1,5 +1,6 @@
 // Joins the three sides of a cut with the least new tray. That takes either two links from one side
 // to another, or three routes that meet at a new junction.
+import ./arms { Arms }
 import ./branches { Cut }
 import ./grid { Grid }
 import ./network { Network }
@@ -25,13 +26,36 @@ fn Side.is_reached_by(self, visit: Visit) -> Bool {
   @stops.get(@stops.partition_point(other => other < stop)) == stop
 }
 
-fn Side.start(self, edit search: Search) {
+fn Side.start(self, arms: Arms, edit search: Search) {
   search.clear()
-  for stop in @stops { search.start_at(@grid.node_at(@network.stops[stop].spot)) }
+  for stop in @stops {
+    search.start_at(arms, @grid.node_at(@network.stops[stop].spot))
+  }
 }
 
-// Returns none unless the routes need less new tray than the cut removes.
-pub fn Searches.rejoin(edit self, grid: Grid, network: Network, cut: Cut) -> List<Route>? {
+// Returns none unless the routes need less new tray than the cut removes. The arms are those of the
+// existing tray and the whole network, and are left as they were.
+pub fn Searches.rejoin(
+  edit self,
+  grid: Grid,
+  edit arms: Arms,
+  network: Network,
+  cut: Cut,
+) -> List<Route>? {
+  removed = network.new_pieces(cut.pieces.map(piece => network.stops[piece]))
+  for piece in removed { arms.take_up(grid, piece) }
+  routes = @join_sides(grid, arms, network, cut)
+  for piece in removed { arms.lay(grid, piece) }
+  routes
+}
+
+fn Searches.join_sides(
+  edit self,
+  grid: Grid,
+  arms: Arms,
+  network: Network,
+  cut: Cut,
+) -> List<Route>? {
   budget = cut.new_length(network)
   if budget == 0 { return none }
   sides = cut.sides(network)
@@ -39,32 +63,37 @@ pub fn Searches.rejoin(edit self, grid: Grid, network: Network, cut: Cut) -> Lis
   middle = Side { grid, network, stops: sides[1] }
   largest = Side { grid, network, stops: sides[2] }
 
-  var links = @spread_from_smallest(grid, smallest, [middle, largest], budget)
+  var links = @spread_from_smallest(grid, arms, smallest, [middle, largest], budget)
   nearest = try links.first()
-  if @spread_from_middle(grid, middle, largest, nearest.new_length, budget) is some(link) {
+  if @spread_from_middle(grid, arms, middle, largest, nearest.new_length, budget) is some(link) {
     links.push(link)
   }
 
   links.sort_by(link => link.new_length)
   if links is [first, second, ..] and first.new_length + second.new_length < budget {
-    return @best_junction(grid, largest, first.new_length + second.new_length) else [first, second]
+    // If the links meet, neither has counted the bend between them. The search for a junction does,
+    // so then it wins a tie.
+    slack = Int(first.ends().any(end => second.ends().has(end)))
+    return @best_junction(grid, arms, largest, first.new_length + second.new_length + slack)
+      else [first, second]
   }
 
-  @best_junction(grid, largest, budget)
+  @best_junction(grid, arms, largest, budget)
 }
 
 // Returns the shortest link to each other side that's within the budget, nearest first.
 fn Searches.spread_from_smallest(
   edit self,
   grid: Grid,
+  arms: Arms,
   smallest: Side,
   others: [Side],
   budget: Int,
 ) -> List<Route> {
-  smallest.start(edit @from_smallest)
+  smallest.start(arms, edit @from_smallest)
   var links = List<Route>(), is_linked = List.filled(others.size, false)
   while @from_smallest.next_visit() is some(visit) and visit.cost.new_length < budget {
-    @from_smallest.spread(grid, visit)
+    @from_smallest.spread(grid, arms, visit)
     for at, side in others {
       if not is_linked[at] and side.is_reached_by(visit) {
         is_linked[at] = true
@@ -82,12 +111,13 @@ fn Searches.spread_from_smallest(
 fn Searches.spread_from_middle(
   edit self,
   grid: Grid,
+  arms: Arms,
   middle: Side,
   largest: Side,
   nearest_link: Int,
   budget: Int,
 ) -> Route? {
-  middle.start(edit @from_middle)
+  middle.start(arms, edit @from_middle)
   @from_junctions.clear()
   var link: Route? = none
   while @from_middle.next_visit() is some(visit) {
@@ -99,7 +129,7 @@ fn Searches.spread_from_middle(
       continue
     }
 
-    @from_middle.spread(grid, visit)
+    @from_middle.spread(grid, arms, visit)
     if link is none and largest.is_reached_by(visit) { link = @from_middle.route_to(visit.state) }
   }
 
@@ -108,14 +138,20 @@ fn Searches.spread_from_middle(
 
 // Goes on from all the junctions at once, and returns the three routes of the first to meet the
 // largest side.
-fn Searches.best_junction(edit self, grid: Grid, largest: Side, budget: Int) -> List<Route>? {
+fn Searches.best_junction(
+  edit self,
+  grid: Grid,
+  arms: Arms,
+  largest: Side,
+  budget: Int,
+) -> List<Route>? {
   while @from_junctions.next_visit() is some(visit) and visit.cost.new_length < budget {
     if largest.is_reached_by(visit) {
       last = @from_junctions.route_to(visit.state)
       return [@from_smallest.route_to(last.start), @from_middle.route_to(last.start), last]
     }
 
-    @from_junctions.spread(grid, visit)
+    @from_junctions.spread(grid, arms, visit)
   }
 
   none

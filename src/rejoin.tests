@@ -32,9 +32,10 @@ test "each replacement route takes the least new tray, and then makes the fewest
   network = grow.grow(station, grid)
   branches = Branches.of(network, station)
   var searches = Searches.new(grid)
+  var arms = Arms.of(station, grid, network)
   for fork in 0..network.stops.size {
     for cut in branches.cuts_at(fork) {
-      routes = searches.rejoin(grid, network, cut) else continue
+      routes = searches.rejoin(grid, edit arms, network, cut) else continue
       kept = units_left_by(cut, network)
       all_laid = routes.flat_map(route => units_along(route, grid))
       for route in routes {

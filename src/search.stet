@@ -1,9 +1,10 @@
 // Dijkstra's search for the routes that need the least new tray, and then the fewest bends. Its
 // caller drives it, and so decides where it starts, how far it spreads and when it stops.
+import ./arms { Arms }
 import ./geometry { Direction }
-import ./grid { Grid, Node }
+import ./grid { Grid, Node, Step }
 
-// A node, with the axis along which a route passes it. Changing the axis is a bend.
+// A node, with the axis along which a route passes it.
 pub type State = Int
 
 pub fn states_of(node: Node) -> [State; 2] { [2 * node, 2 * node + 1] }
@@ -20,6 +21,23 @@ fn directions_of(state: State) -> [Direction; 2] {
 }
 
 pub data Cost { new_length: Int = 0, bends: Int = 0 }
+
+fn has_tray_along(arms: Arms, state: State) -> Bool {
+  directions_of(state).any(direction => arms.has(node_of(state), direction))
+}
+
+// Setting off along an axis is a bend, unless tray already runs that way.
+fn turn_into(arms: Arms, state: State) -> Cost {
+  Cost { bends: Int(not has_tray_along(arms, state)) }
+}
+
+// Meeting tray from the side is a bend too, since it takes a fitting.
+fn step_into(arms: Arms, state: State, step: Step) -> Cost {
+  Cost {
+    new_length: if step.is_new { step.length } else { 0 },
+    bends: Int(has_tray_along(arms, turned(state)) and not has_tray_along(arms, state)),
+  }
+}
 
 pub fn Cost.plus(self, other: Cost) -> Cost {
   Cost { new_length: @new_length + other.new_length, bends: @bends + other.bends }
@@ -114,8 +132,9 @@ pub fn Search.clear(edit self) {
   @queue.clear()
 }
 
-// Lets routes start at a node for nothing. This may be called in the middle of a search.
-pub fn Search.start_at(edit self, node: Node) {
+// Lets routes start at a node. This may be called in the middle of a search. At a node with no
+// tray, both axes count as a bend, since tray may be laid along one later and a cost can't go up.
+pub fn Search.start_at(edit self, arms: Arms, node: Node) {
   claim @has_only_grown(old self) and @has_reached(2 * node)
   claim every state: State {
     if @starts_at(state) { (old self).starts_at(state) or state / 2 == node }
@@ -125,7 +144,7 @@ pub fn Search.start_at(edit self, node: Node) {
     if (old self).keeps_to(grid) { @keeps_to(grid) }
   }
 
-  for state in states_of(node) { @start_with(Visit { state, cost: Cost {} }) }
+  for state in states_of(node) { @start_with(Visit { state, cost: turn_into(arms, state) }) }
 }
 
 // Lets routes start at a state that has already cost something to reach.
@@ -180,7 +199,7 @@ pub fn Search.next_visit(edit self) -> Visit? {
 }
 
 // Lets routes go on from a state that `next_visit` returned.
-pub fn Search.spread(edit self, grid: Grid, visit: Visit) {
+pub fn Search.spread(edit self, grid: Grid, arms: Arms, visit: Visit) {
   proved require @has_reached(visit.state)
   claim @has_only_grown(old self) and @has_spread(grid, visit.state)
   claim every state: State {
@@ -189,19 +208,17 @@ pub fn Search.spread(edit self, grid: Grid, visit: Visit) {
 
   claim if (old self).keeps_to(grid) { @keeps_to(grid) }
 
-  @offer(
-    Visit { state: turned(visit.state), cost: visit.cost.plus(Cost { bends: 1 }) },
-    visit.state,
-  )
+  across = turned(visit.state)
+  @offer(Visit { state: across, cost: visit.cost.plus(turn_into(arms, across)) }, visit.state)
   for at, direction in directions_of(visit.state) {
-    invariant @has_only_grown(old self) and @has_reached(turned(visit.state))
+    invariant @has_only_grown(old self) and @has_reached(across)
     invariant every done in directions_of(visit.state)[..at] {
       @has_stepped(grid, visit.state / 2, done, visit.state % 2)
     }
 
     step = grid.step(node_of(visit.state), direction) else continue
-    cost = visit.cost.plus(Cost { new_length: if step.is_new { step.length } else { 0 } })
-    @offer(Visit { state: states_of(step.to)[visit.state % 2], cost }, visit.state)
+    ahead = states_of(step.to)[visit.state % 2]
+    @offer(Visit { state: ahead, cost: visit.cost.plus(step_into(arms, ahead, step)) }, visit.state)
   }
 }
 
@@ -211,6 +228,8 @@ pub fn Search.cost_of(self, state: State) -> Cost? {
 }
 
 pub data Route { start: State, nodes: List<Node>, new_length: Int }
+
+pub fn Route.ends(self) -> [Node; 2] { [node_of(@start), @nodes[0]] }
 
 // The best route so far to a state that has been reached. Its nodes go from there back to its
 // start.
