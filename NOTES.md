@@ -13,6 +13,10 @@
   over anything else.
 - **Should the command know how much tray came on the ship?** The spec doesn't list that among the
   inputs, so it prints what's needed and leaves the comparison to the electrician.
+- **Are floors that share only a corner joined?** Taken as yes, like any that touch, so tray may pass
+  through that corner. A `forbid` on the corner keeps them apart.
+- **Is a centimeter of tray worth more than any number of fittings?** Taken as yes, since the spec
+  measures only tray. So the list can have straight lengths that are shorter than a real elbow.
 
 ## Rules that must always hold
 
@@ -37,8 +41,9 @@
 - New tray that joins existing tray needs the fitting for all the arms there, even those that carry no
   cable. An existing tee is kept. A fitting that's taken out isn't counted as a spare.
 - Points may share a spot, with each other or with the panel. A cable may be 0 cm long.
-- Equipment in a forbidden area, or outside the floor, is connected only if existing tray reaches it.
-  Otherwise it's listed as not connected, with the reason, and isn't an error in the plan.
+- Equipment in a forbidden area, or outside the floor, is connected only if existing tray reaches it,
+  or it's at the panel. Otherwise it's listed as not connected, with the reason, and isn't an error in
+  the plan.
 - A line of the plan ends at any of Unicode's line breaks, such as LF, CR LF or CR alone, in any mix.
 - Two points can't have the same name, and case counts. A control character in a name prints as �.
 - The map shades a forbidden area only where it's on the floor. Unused tray is dashed only along

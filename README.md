@@ -93,7 +93,8 @@ way, for as long as that saves new tray. The result is short, but with three or 
 be the shortest possible.
 
 A plan with 200 points, no two in line, takes about 2 seconds. One with 750 takes about 30 seconds and
-175 MB. The grid grows with the square of the number of different coordinates.
+175 MB. The grid grows with the square of the number of different coordinates, and forbidden areas add
+to those: 200 points among 200 areas take about 7 seconds, and 500 among 500 about a minute.
 
 ## What's proved, and what's tested
 
