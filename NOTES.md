@@ -2,34 +2,36 @@
 
 ## Open questions about the spec
 
-- **May new tray touch the edge of a forbidden area?** Taken as no, which is the safer reading. New
-  tray stays at least 1 cm away, so it can't slip between two areas that touch, or between an area
-  and a wall. Equipment right on an area's edge is therefore out of reach of new tray.
-- **May a cable use existing tray that crosses a forbidden area?** Taken as yes, since the spec only
-  keeps *new* tray out. The same goes for existing tray that leaves the floor.
-- **What does a four-way junction need?** The spec names only elbows and tees, so it's counted as
-  two tees back to back.
-- **Are trays that touch or cross joined?** Taken as yes. The plan has one level, so nothing passes
-  over anything else.
-- **Should the command know how much tray came on the ship?** The spec doesn't list that among the
-  inputs, so it prints what's needed and leaves the comparison to the electrician.
-- **Are floors that share only a corner joined?** Taken as yes, like any that touch, so tray may pass
-  through that corner. A `forbid` on the corner keeps them apart.
-- **Is a centimeter of tray worth more than any number of fittings?** Taken as yes, since the spec
-  measures only tray. So the list can have straight lengths that are shorter than a real elbow.
+- **Does "the layout of all the points" include those that can't be reached?** Taken as yes, so it's
+  just what the plan gives without its stock lines. Such a point needs no tray, but it adds lines to
+  the grid, which can change how a tie falls.
 
 ## Rules that must always hold
 
-1. Every point that tray can reach gets a cable, and every other point is reported.
+1. Every point that tray can reach gets a cable, unless the plan has stock and the layout of that
+   point and the kept ones doesn't fit it. Every point without a cable is reported.
 2. Each cable has exactly one route to the panel: the network has no loops.
 3. No new tray enters a forbidden area, or leaves the floor.
 4. Tray that several cables share is counted once, and existing tray is never counted as new.
 5. Each cable is counted in full, from the panel to its point.
 6. A replacement branch is accepted only if it uses less new tray, and it never drops a point.
 7. The straight lengths, elbows and tees on the list are just those that the layout needs.
+8. No answer uses more tray, elbows or tees than the stock has.
+9. Each straight's pieces add up to it, and no piece is used twice. The new tray and the tray left add
+   up to the stock.
+10. A plan with no stock line has no limit on its parts, and its report says nothing of stock.
 
 ## Other rules
 
+- New tray may not touch the edge of a forbidden area. It stays at least 1 cm away, so it can't slip
+  between two areas that touch, or between an area and a wall, or reach equipment on an area's edge.
+- A cable may use existing tray that crosses a forbidden area or leaves the floor.
+- A four-way junction is two tees back to back.
+- Trays that touch or cross are joined. The plan has one level, so nothing passes over anything else.
+- Floors that share only a corner are joined, so tray may pass through that corner. A `forbid` on the
+  corner keeps them apart.
+- A centimeter of tray is worth more than any number of fittings, so the list can have straight lengths
+  that are shorter than a real elbow.
 - Among routes that need the same new tray, the one that makes fewer bends is preferred. A bend is a
   new elbow or junction, even at the route's ends, and the corners of existing tray don't count.
   Branches are chosen one at a time, so another layout with as much tray may need fewer fittings.
@@ -48,3 +50,9 @@
 - Two points can't have the same name, and case counts. A control character in a name prints as �.
 - The map shades a forbidden area only where it's on the floor. Unused tray is dashed only along
   straight stretches, so at its ends, bends and junctions it looks like reused tray.
+- A point that wasn't kept, but that the tray joins to the panel, changes no new tray, no fitting and
+  no kept point's route. The existing tray that its cable uses is listed as reused.
+- With too little stock, the saving from replacing branches is that of the kept points' layout.
+- The limit on COUNT is for one line. Lines may add up to more.
+- If a point waits for stock, standard error says `there isn't enough stock for some points`. If
+  another can't be reached at all, it says `some points can't be reached` first.
