@@ -2,6 +2,7 @@
 import printf
 import unicode
 import ./geometry { Coordinate, Rect, Spot, max_coordinate }
+import ./stock { Batch, ListedCount, PieceLength, Rack, Stock }
 
 pub data Point { name: Text, spot: Spot }
 pub data ForbiddenArea { name: Text, rect: Rect }
@@ -12,16 +13,20 @@ pub data Site {
   points: List<Point> = [],
   forbidden: List<ForbiddenArea> = [],
   trays: List<Rect> = [],  // The existing ones, each of them straight.
+  stock: Stock? = none,    // Without it, parts never run out.
 }
 
 pub table Mistake | message: Str {
-  unknown_word    | "expected floor, panel, point, forbid or tray"
+  unknown_word    | "expected floor, panel, point, forbid, tray or stock"
   bad_floor       | "expected floor X1 Y1 X2 Y2"
   bad_panel       | "expected panel X Y"
   bad_point       | "expected point X Y NAME"
   bad_forbid      | "expected forbid X1 Y1 X2 Y2 NAME"
   bad_tray        | "expected tray X1 Y1 X2 Y2"
+  bad_stock       | "expected stock straight LENGTH COUNT, stock elbow COUNT or stock tee COUNT"
   bad_number      | "coordinates must be whole centimeters, from -1000000000 to 1000000000"
+  bad_length      | "a length in stock must be whole centimeters, from 1 to 1000000"
+  bad_count       | "a count must be a whole number, from 0 to 1000000"
   slanted_tray    | "a tray must run east to west or north to south"
   empty_tray      | "a tray's two ends must differ"
   second_panel    | "there is already a panel"
@@ -46,6 +51,10 @@ type Draft {
   point_names: Set<Text> = Set(),
   forbidden: List<ForbiddenArea> = [],
   trays: List<Rect> = [],
+  has_stock: Bool = false,
+  straights: List<Batch> = [],
+  elbows: Size = 0,
+  tees: Size = 0,
 }
 
 pub fn parse(text: Str) -> Site {
@@ -66,7 +75,13 @@ pub fn parse(text: Str) -> Site {
     points: draft.points,
     forbidden: draft.forbidden,
     trays: draft.trays,
+    stock: draft.stock(),
   }
+}
+
+fn Draft.stock(self) -> Stock? {
+  if not @has_stock { return none }
+  Stock { rack: Rack.of(@straights), elbows: @elbows, tees: @tees }
 }
 
 // A name or a comment takes the rest of its line, so it would swallow the next item if a line break
@@ -104,8 +119,30 @@ fn Draft.add(edit self, keyword: Str, words: [Str]) {
       if words.size != 4 { fail Mistake.bad_tray }
       @trays.push(parse_tray(words))
     }
+    "stock" => @add_stock(words)
     else => fail Mistake.unknown_word
   }
+}
+
+fn Draft.add_stock(edit self, words: [Str]) {
+  @has_stock = true
+  match words {
+    ["straight", length, count] =>
+      @straights.push(Batch { length: parse_length(length), count: parse_count(count) })
+    ["elbow", count] => @elbows += parse_count(count)
+    ["tee", count] => @tees += parse_count(count)
+    else => fail Mistake.bad_stock
+  }
+}
+
+fn parse_length(word: Str) -> PieceLength {
+  number = word.to_int() else fail Mistake.bad_length
+  PieceLength.of(number) else fail Mistake.bad_length
+}
+
+fn parse_count(word: Str) -> ListedCount {
+  number = word.to_int() else fail Mistake.bad_count
+  ListedCount.of(number) else fail Mistake.bad_count
 }
 
 fn parse_coordinate(word: Str) -> Coordinate {

@@ -37,6 +37,18 @@ test "a mistake is reported with its line" {
     ("tray 1 1 1 1", :empty_tray),
     ("panel 1 1", :second_panel),
     ("point 2 2 radio", :repeated_name),
+    ("stock", :bad_stock),
+    ("stock splice 4", :bad_stock),
+    ("stock straight 300", :bad_stock),
+    ("stock straight 300 2 spare", :bad_stock),
+    ("stock elbow", :bad_stock),
+    ("stock tee 1 2", :bad_stock),
+    ("stock straight 0 4", :bad_length),
+    ("stock straight 1000001 4", :bad_length),
+    ("stock straight 2.5 4", :bad_length),
+    ("stock straight 300 -1", :bad_count),
+    ("stock elbow 1000001", :bad_count),
+    ("stock tee 1,000", :bad_count),
   ]
   for (line, mistake) in cases {
     expect parse("floor 0 0 9 9\r\npanel 0 0\n\npoint 1 1 radio\n{line}") fails ParseError.on_line(
@@ -48,6 +60,31 @@ test "a mistake is reported with its line" {
 
 expect parse("panel 0 0") fails ParseError.no_floor
 expect parse("floor 0 0 1 1") fails ParseError.no_panel
+
+test "stock lines go anywhere, and add up past the limit for one line" {
+  text = """
+    stock straight 1000000 1000000
+    stock elbow 2
+    floor 0 0 9 9
+    stock straight 50 0
+    stock tee 1000000
+    stock straight 1 3
+    panel 0 0
+    stock straight 1000000 1
+    stock elbow 5
+    stock tee 1
+    """
+  stock = parse(text).stock else panic("the plan has stock")
+  expect stock.rack.batches
+    == [Batch { length: 1, count: 3 }, Batch { length: 1_000_000, count: 1_000_001 }]
+  expect (stock.elbows, stock.tees) == (7, 1_000_001)
+}
+
+test "a stock of nothing is still a stock" {
+  line = each("stock tee 0", "stock elbow 0", "stock straight 300 0")
+  expect parse("floor 0 0 9 9\npanel 0 0\n{line}").stock
+    == Stock { rack: Rack.of([]), elbows: 0, tees: 0 }
+}
 
 test "a name can't hold a control character" {
   expect parse("floor 0 0 1 1\npanel 0 0\npoint 1 1 a\u{1b}b").points[0].name == "a\u{fffd}b"

@@ -1,0 +1,36 @@
+// The tray and the fittings that came on the ship.
+
+// These limits are the owner's. The one on a count is for a single line of the plan.
+pub type PieceLength = Int where 1 <= it <= 1_000_000
+pub type ListedCount = Int where 0 <= it <= 1_000_000
+
+// Straight pieces of one length.
+pub data Batch { length: PieceLength, count: Size }
+
+// The straight pieces on hand: one batch for each length that there is, shortest first.
+pub type Rack { pub readonly batches: List<Batch> }
+
+pub fn Rack.of(batches: [Batch]) -> Rack {
+  var rack = Rack { batches: [] }
+
+  // In this order each goes at the end, so none has to be moved.
+  for batch in batches.sorted_by(batch => batch.length) { rack.add(batch) }
+  rack
+}
+
+// Returns the position of the shortest pieces that are at least this long, or else the list's size.
+pub fn Rack.place_for(self, length: Int) -> Size {
+  @batches.partition_point(batch => batch.length < length)
+}
+
+pub fn Rack.add(edit self, batch: Batch) {
+  if batch.count == 0 { return }
+  at = @place_for(batch.length)
+  if at < @batches.size and @batches[at].length == batch.length {
+    @batches[at].count += batch.count
+  } else {
+    @batches.insert(at, batch)
+  }
+}
+
+pub data Stock { rack: Rack, elbows: Size, tees: Size }
