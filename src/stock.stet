@@ -33,4 +33,13 @@ pub fn Rack.add(edit self, batch: Batch) {
   }
 }
 
+// Takes out some of the batch at a position, and returns them.
+pub fn Rack.remove(edit self, at: Size, count: Size) -> Batch {
+  require at < @batches.size and count <= @batches[at].count
+
+  length = @batches[at].length
+  if count == @batches[at].count { _ = @batches.remove(at) } else { @batches[at].count -= count }
+  Batch { length, count }
+}
+
 pub data Stock { rack: Rack, elbows: Size, tees: Size }
