@@ -1,7 +1,7 @@
 // Turns a choice of new tray into a network, by pulling a cable to each point.
 part proofs/cables
 
-import ./geometry { Direction, Rect }
+import ./geometry { Direction, Rect, Spot }
 import ./grid { Grid, Node, allowed_throughout, pieces_meet_at_ends, step_is_allowed }
 import ./network { Network }
 import ./rules {
@@ -89,8 +89,39 @@ pub fn pull(site: Site, grid: Grid, proposal: Proposal) -> Network {
     }
   }
 
+  pull_onto(Network.new(site.panel), site, grid, proposal)
+}
+
+// Takes a network for some of the site's points, and gives a cable to each other point that its new
+// tray and the existing trays lead to.
+pub fn pull_others(site: Site, grid: Grid, partial: Network) -> Network {
+  proved require grid.fits(site)
+
+  // That network's grid had fewer lines, so it's copied a step at a time. Pulling its cables again
+  // could send them another way of the same length.
+  var network = Network.new(site.panel), proposal = Proposal.new()
+  for stop in partial.stops {
+    var here = network.find(partial.stops[stop.parent].spot) else panic("a parent comes first")
+    while direction_to(network.stops[here].spot, stop.spot) is some(direction) {
+      node = grid.node_at(network.stops[here].spot)
+      step = grid.step(node, direction) else panic("both grids allow the same tray")
+      proposal.add(node, step.to)
+      here = network.extend(here, grid.spot(step.to), step.is_new)
+    }
+  }
+
+  pull_onto(network, site, grid, proposal)
+}
+
+// Returns none if the spots are the same.
+fn direction_to(from: Spot, to: Spot) -> Direction? {
+  Direction.all.first_where(direction => Rect.between(from, to).leaves(from, direction))
+}
+
+fn pull_onto(take network: Network, site: Site, grid: Grid, proposal: Proposal) -> Network {
+  proved require grid.fits(site) and is_laid_on(network, site, grid)
+
   arrivals = shortest_routes(grid, grid.node_at(site.panel), proposal)
-  var network = Network.new(site.panel)
   prove is_in(grid.node_for(site.panel), arrivals.keys())
   for at, point in site.points {
     invariant every done in site.points[..at] {

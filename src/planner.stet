@@ -11,14 +11,14 @@ import ./rules {
 }
 import ./site { ForbiddenArea, Point, Site }
 
-// A point that can't be reached has no length.
+// A point that isn't connected has no length.
 pub data Cable { point: Point, length: Int? }
 
 pub data Layout {
   parts: Parts,
-  cables: List<Cable>,          // One for each of the site's points, in order.
-  saved: Int,                   // The new tray that replacing branches saved.
-  network: ProofOnly<Network>,  // What the parts and the cables are measured on.
+  cables: List<Cable>,  // One for each of the site's points, in order.
+  saved: Int,           // The new tray that replacing branches saved.
+  network: Network,     // What the parts and the cables are measured on.
 }
 
 pub fn Layout.new_length(self) -> Int { @parts.straights.sum(straight => straight.length()) }
@@ -112,6 +112,26 @@ pub fn plan(site: Site, grid: Grid) -> Layout {
 
   grown = grow.grow(site, grid)
   network = improve.improve(site, grid, grown)
+  Layout.of(site, grid, network, saved: grown.new_length - network.new_length)
+}
+
+// Takes the layout of some of the site's points, and connects each other point that needs no more
+// tray.
+pub fn connect_others(site: Site, grid: Grid, partial: Layout) -> Layout {
+  proved require grid.fits(site)
+
+  layout = Layout.of(site, grid, cables.pull_others(site, grid, partial.network), partial.saved)
+  if layout.parts.straights != partial.parts.straights
+      or layout.parts.fittings != partial.parts.fittings {
+    panic("connecting the other points changed the parts")
+  }
+
+  layout
+}
+
+fn Layout.of(site: Site, grid: Grid, take network: Network, saved: Int) -> Layout {
+  proved require grid.fits(site) and cables.is_laid_on(network, site, grid)
+
   proof cables.pieces_do_not_cross(network, site, grid)
   proof cables.tray_is_allowed(network, site, grid)
   parts = Parts.of(network, site.trays)
@@ -128,8 +148,8 @@ pub fn plan(site: Site, grid: Grid) -> Layout {
   Layout {
     parts,
     cables: site.points.map(point => Cable { point, length: network.cable_length(point.spot) }),
-    saved: grown.new_length - network.new_length,
-    network: proof_only(network),
+    saved,
+    network,
   }
 }
 

@@ -72,6 +72,20 @@ test "the fittings are those that the tray's shape needs" (seed: u64) {
   }
 }
 
+test "the tray for some points gives a cable to just the others that it leads to" (seed: u64) {
+  site = random_site(seed, max_points: 30)
+  fewer = Site { ..site, points: site.points[..site.points.size / 4] }
+  partial = plan(fewer, Grid.new(fewer))
+  layout = connect_others(site, Grid.new(site), partial)
+  expect layout.parts == Parts { ..partial.parts, reused: layout.parts.reused }
+  expect layout.saved == partial.saved
+  expect Set.of(units_in(layout.parts.reused)).has_all(Set.of(units_in(partial.parts.reused)))
+
+  along_any_tray = costs_from(site.panel, Set.of(units_in(partial.parts.straights + site.trays)))
+  expect layout.cables
+    == site.points.map(point => Cable { point, length: along_any_tray.get(point.spot) })
+}
+
 test "the last check refuses tray that crosses or grazes a forbidden area" {
   areas = [ForbiddenArea { name: "fuel", rect: Rect { west: 10, south: 10, east: 20, north: 20 } }]
   y = each(9, 10, 15, 20, 21)
