@@ -12,6 +12,10 @@ pub data Parts {
   reused: List<Rect>,  // The runs of existing tray that carry cables.
 }
 
+pub fn Parts.count(self, kind: FittingKind) -> Size {
+  @fittings.count(fitting => fitting.kind == kind)
+}
+
 pub fn Parts.of(network: Network, existing: [Rect]) -> Parts {
   proved require every at in 1..network.stops.size { is_straight(network.piece(network.stops[at])) }
 

@@ -44,9 +44,7 @@ fn part_rows(layout: Layout) -> List<List<Text>> {
 
   var rows = List<List<Text>>()
   for length, count in counts { rows.push(["straight, {centimeters(length)}", "{count}"]) }
-  for kind in FittingKind.all {
-    rows.push([kind.name, "{layout.parts.fittings.count(fitting => fitting.kind == kind)}"])
-  }
+  for kind in FittingKind.all { rows.push([kind.name, "{layout.parts.count(kind)}"]) }
 
   rows.push(["new tray in all", centimeters(layout.new_length())])
   rows

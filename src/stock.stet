@@ -7,11 +7,16 @@ pub type ListedCount = Int where 0 <= it <= 1_000_000
 // Straight pieces of one length.
 pub data Batch { length: PieceLength, count: Size }
 
+pub fn Batch.tray(self) -> i128 { i128(@length) * @count }
+
 // The straight pieces on hand: one batch for each length that there is, shortest first.
-pub type Rack { pub readonly batches: List<Batch> }
+pub type Rack {
+  pub readonly batches: List<Batch>,
+  pub readonly length: i128,  // The tray in all. Ten million lines of stock would overflow an Int.
+}
 
 pub fn Rack.of(batches: [Batch]) -> Rack {
-  var rack = Rack { batches: [] }
+  var rack = Rack { batches: [], length: 0 }
 
   // In this order each goes at the end, so none has to be moved.
   for batch in batches.sorted_by(batch => batch.length) { rack.add(batch) }
@@ -25,6 +30,7 @@ pub fn Rack.place_for(self, length: Int) -> Size {
 
 pub fn Rack.add(edit self, batch: Batch) {
   if batch.count == 0 { return }
+  @length += batch.tray()
   at = @place_for(batch.length)
   if at < @batches.size and @batches[at].length == batch.length {
     @batches[at].count += batch.count
@@ -37,9 +43,10 @@ pub fn Rack.add(edit self, batch: Batch) {
 pub fn Rack.remove(edit self, at: Size, count: Size) -> Batch {
   require at < @batches.size and count <= @batches[at].count
 
-  length = @batches[at].length
+  taken = Batch { length: @batches[at].length, count }
+  @length -= taken.tray()
   if count == @batches[at].count { _ = @batches.remove(at) } else { @batches[at].count -= count }
-  Batch { length, count }
+  taken
 }
 
 pub data Stock { rack: Rack, elbows: Size, tees: Size }

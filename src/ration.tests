@@ -1,0 +1,102 @@
+import random
+import ./model { costs_from, existing_units, open_units, random_site, units_in }
+import ./site { parse }
+import ./stock { Batch, Rack }
+
+// The layout that a plan gets if it has only these point lines, and no stock.
+fn layout_with(site: Site, points: [Point]) -> Layout {
+  fewer = Site { ..site, points: site.points.filter(point => points.has(point)), stock: none }
+  planner.plan(fewer, Grid.new(fewer))
+}
+
+// Returns the new tray, the elbows and the tees.
+fn needs_of(layout: Layout) -> (Int, Int, Int) {
+  elbows = layout.parts.fittings.count(fitting => fitting.kind == :elbow)
+  (layout.network.new_length, elbows, layout.parts.fittings.size - elbows)
+}
+
+// Often just enough, and often too little.
+fn amount_near(need: Int, edit rng: random.Rng) -> Int {
+  if rng.chance(0.6) { need + rng.below(2) } else { rng.between(0, need) }
+}
+
+// Gives a site about as much stock as it needs.
+pub fn stocked(site: Site, seed: u64) -> Site {
+  (tray, elbows, tees) = needs_of(layout_with(site, site.points))
+  var rng = random.new(seed), batches = List<Batch>()
+  var rest = amount_near(tray, edit rng)
+  while rest > 0 {
+    length = rng.between(1, min(rest, 1_000_000))
+    count = rng.between(1, rest / length)
+    batches.push(Batch { length, count })
+    rest -= length * count
+  }
+
+  stock = Stock {
+    rack: Rack.of(batches),
+    elbows: amount_near(elbows, edit rng),
+    tees: amount_near(tees, edit rng),
+  }
+
+  Site { ..site, stock }
+}
+
+fn has_enough_for(site: Site, points: [Point]) -> Bool {
+  stock = site.stock else panic("the site has stock")
+  (tray, elbows, tees) = needs_of(layout_with(site, points))
+  tray <= stock.rack.batches.sum(batch => batch.length * batch.count)
+    and elbows <= stock.elbows
+    and tees <= stock.tees
+}
+
+// The ticket's first two rules.
+fn kept_by_hand(site: Site, reachable: [Point]) -> List<Point> {
+  if has_enough_for(site, site.points) { return site.points }
+  var kept = List<Point>()
+  for _ in reachable {
+    size_before = kept.size
+    for point in reachable {
+      if not kept.has(point) and has_enough_for(site, kept + [point]) { kept.push(point) }
+    }
+
+    if kept.size == size_before { break }
+  }
+
+  kept
+}
+
+test "the points that get a cable are those that the ticket's rules give" (seed: u64) {
+  site = stocked(random_site(seed, max_points: 9), seed)
+  ways = costs_from(site.panel, open_units(site), existing_units(site))
+  reachable = site.points.filter(point => ways.has(point.spot))
+  expected = layout_with(site, kept_by_hand(site, reachable))
+  joined = costs_from(site.panel, Set.of(units_in(expected.parts.straights + site.trays)))
+
+  (layout, some(ration)) = plan(site, Grid.new(site)) else panic("the site has stock")
+  expect layout.parts.straights == expected.parts.straights
+  expect layout.parts.fittings == expected.parts.fittings and layout.saved == expected.saved
+  expect layout.cables.map(cable => cable.length)
+    == site.points.map(point => joined.get(point.spot))
+  expect ration.waiting == reachable.filter(point => not joined.has(point.spot))
+}
+
+// The names of the points that wait, for a panel at (0, 0).
+fn waiting_for(items: Str) -> List<Text> {
+  site = parse("floor -400 -400 400 400\npanel 0 0\n{items}")
+  (_, some(ration)) = plan(site, Grid.new(site)) else panic("the site has stock")
+  ration.waiting.map(point => point.name)
+}
+
+test "an earlier point is kept, even if two later ones could have had its tray" {
+  expect waiting_for("point 300 0 a\npoint -1 0 b\npoint -2 0 c\nstock straight 300 1")
+    == ["b", "c"]
+}
+
+test "a point that needs an elbow is kept in a later round, once a tee will do" {
+  points = "point 150 50 a\npoint 100 -200 b\npoint 300 0 c\npoint -400 -400 d"
+  expect waiting_for("{points}\nstock straight 600 1\nstock tee 2") == ["d"]
+}
+
+test "a tee doesn't stand in for an elbow" {
+  expect waiting_for("point 100 100 a\nstock straight 200 1\nstock tee 9") == ["a"]
+}
