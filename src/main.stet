@@ -7,7 +7,8 @@ import io
 import system
 import ./drawing
 import ./grid { Grid }
-import ./planner
+import ./planner { Layout }
+import ./ration { Ration, plan }
 import ./report
 import ./site { Site }
 
@@ -19,6 +20,13 @@ import ./site { Site }
 //   point X Y NAME            a piece of equipment
 //   forbid X1 Y1 X2 Y2 NAME   a rectangle that new tray must stay out of
 //   tray X1 Y1 X2 Y2          a straight run of existing tray
+//
+// If you have only so much tray, list all of it:
+//   stock straight LENGTH COUNT
+//   stock elbow COUNT
+//   stock tee COUNT
+// You then get a cutting list. If there's too little, earlier points come first and the
+// rest wait, though another layout might connect more.
 data Options {
   file: cli.FileOrDash?,  // the plan, or standard input if it's left out
   no_map: Bool,           // leave out the map, which is very wide for a large plan
@@ -39,16 +47,29 @@ fn report_error(exit_code: u8, message: Str) -> u8 {
   io.report(exit_code, "trayplan: {system.unquoted_line(message)}")
 }
 
+// Returns the exit code.
+fn report_unconnected(layout: Layout, ration: Ration?) -> u8 {
+  unconnected = layout.cables.count(cable => cable.length is none)
+  waiting = ration?.waiting.size else 0
+  var exit_code: u8 = 0
+  if unconnected > waiting { exit_code = report_error(1, "some points can't be reached") }
+  if waiting > 0 {
+    exit_code = report_error(1, "there isn't enough stock for some points")
+  }
+
+  exit_code
+}
+
 fn main() -> u8 {
   options = cli.read<Options>("trayplan") catch e { return cli.report(e) }
   station = read_site(options.file) catch e { return report_error(2, e.message) }
   grid = Grid.new(station)
-  layout = planner.plan(station, grid)
+  (layout, ration) = plan(station, grid)
   map = if options.no_map { "" } else { drawing.draw(station, grid, layout.parts) + "\n" }
-  output = map + report.describe(station, layout)
+  output = map + report.describe(station, layout, ration)
   io.with_stdout(add => add(output)) catch e {
     return report_error(3, "the output is incomplete: {e}")
   }
 
-  if layout.reaches_every_point() { 0 } else { report_error(1, "some points can't be reached") }
+  report_unconnected(layout, ration)
 }

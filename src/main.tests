@@ -61,6 +61,7 @@ test "input that can't be used is refused with 2" with scenarios {
 test "the help describes the plan's format" with scenarios {
   with_tool(() => {
     expect run_command("--help").stdout.contains("forbid X1 Y1 X2 Y2 NAME")
+    expect run_command("--help").stdout.contains("stock straight LENGTH COUNT")
   })
 }
 
@@ -69,5 +70,373 @@ test "a reader that goes away ends the tool with 141" with scenarios {
     process = start_command("hut")
     process.close_output()
     expect process.wait_for_exit(1m) == 141
+  })
+}
+
+fn expect_report(input: Str, report: Str, exit_code: Int) {
+  with_tool(() => {
+    run = run_command("--no-map", input)
+    expect run.stdout == report and run.exit_code == exit_code
+  })
+}
+
+test "with enough stock, the report says how to cut it and what's left" with scenarios {
+  input = """
+    floor 0 0 480 100
+    panel 0 40
+    forbid 200 0 300 59 fuel
+    tray 0 40 140 40
+    point 100 100 radio
+    point 400 100 lamp
+    point 400 0 pump
+    stock straight 200 3
+    stock elbow 3
+    stock tee 2
+    """
+  report = """
+    New tray
+      (140, 60) to (400, 60)   260 cm
+      (100, 40) to (100, 100)   60 cm
+      (140, 40) to (140, 60)    20 cm
+      (400, 0) to (400, 60)     60 cm
+      (400, 60) to (400, 100)   40 cm
+
+    Existing tray reused
+      (0, 40) to (140, 40)  140 cm
+
+    Fittings
+      elbow at (140, 40)
+      elbow at (140, 60)
+      tee at (100, 40)
+      tee at (400, 60)
+
+    Parts needed
+      straight, 260 cm       1
+      straight, 60 cm        2
+      straight, 40 cm        1
+      straight, 20 cm        1
+      elbow                  2
+      tee                    2
+      new tray in all   440 cm
+
+    Replacing branches saved 20 cm of new tray.
+
+    Cables
+      radio at (100, 100)    160 cm
+      lamp at (400, 100)     460 cm
+      pump at (400, 0)       480 cm
+      cable in all         1,100 cm
+
+    Cutting list
+      (140, 60) to (400, 60): 1 x 200 + 60 from 200
+      (100, 40) to (100, 100): 60 from 140
+      (400, 0) to (400, 60): 60 from 80
+      (400, 60) to (400, 100): 40 from 200
+      (140, 40) to (140, 60): 1 x 20
+      splices: 1
+
+    Stock left
+      straight, 160 cm       1
+      elbow                  1
+      tee                    0
+      tray in all       160 cm
+
+    """
+  expect_report(input, report, exit_code: 0)
+}
+
+test "stock lines add up, and an exact fit counts as whole" with scenarios {
+  input = """
+    stock straight 300 2
+    floor 0 0 2000 100
+    panel 0 0
+    tray 0 0 500 0
+    point 1750 0 heater
+    stock straight 50 1
+    stock straight 300 2
+    """
+  report = """
+    New tray
+      (500, 0) to (1750, 0)  1,250 cm
+
+    Existing tray reused
+      (0, 0) to (500, 0)  500 cm
+
+    Parts needed
+      straight, 1,250 cm         1
+      elbow                      0
+      tee                        0
+      new tray in all     1,250 cm
+
+    Cables
+      heater at (1750, 0)  1,750 cm
+      cable in all         1,750 cm
+
+    Cutting list
+      (500, 0) to (1750, 0): 4 x 300 + 1 x 50
+      splices: 4
+
+    Stock left
+      elbow           0
+      tee             0
+      tray in all  0 cm
+
+    """
+  expect_report(input, report, exit_code: 0)
+}
+
+test "a point that needs 1 cm too much waits, and a later one is kept" with scenarios {
+  input = """
+    floor 0 0 1000 100
+    panel 400 0
+    point 700 0 heater
+    point 199 0 radio
+    point 900 0 lamp
+    stock straight 250 2
+    """
+  report = """
+    New tray
+      (400, 0) to (900, 0)  500 cm
+
+    Parts needed
+      straight, 500 cm       1
+      elbow                  0
+      tee                    0
+      new tray in all   500 cm
+
+    Cables
+      heater at (700, 0)  300 cm
+      lamp at (900, 0)    500 cm
+      cable in all        800 cm
+
+    Cutting list
+      (400, 0) to (900, 0): 2 x 250
+      splices: 1
+
+    Stock left
+      elbow           0
+      tee             0
+      tray in all  0 cm
+
+    Short for the whole plan
+      tray  201 cm
+
+    NOT CONNECTED
+      radio at (199, 0): not enough stock
+
+    """
+  expect_report(input, report, exit_code: 1)
+}
+
+test "a point that didn't fit at first is kept in the next round" with scenarios {
+  input = """
+    floor 0 0 400 300
+    panel 0 0
+    point 100 100 radio
+    point 300 0 heater
+    point 400 300 lathe
+    stock straight 300 2
+    stock tee 1
+    """
+  report = """
+    New tray
+      (0, 0) to (100, 0)      100 cm
+      (100, 0) to (300, 0)    200 cm
+      (100, 0) to (100, 100)  100 cm
+
+    Fittings
+      tee at (100, 0)
+
+    Parts needed
+      straight, 200 cm       1
+      straight, 100 cm       2
+      elbow                  0
+      tee                    1
+      new tray in all   400 cm
+
+    Cables
+      radio at (100, 100)  200 cm
+      heater at (300, 0)   300 cm
+      cable in all         500 cm
+
+    Cutting list
+      (100, 0) to (300, 0): 200 from 300
+      (0, 0) to (100, 0): 1 x 100
+      (100, 0) to (100, 100): 100 from 300
+      splices: 0
+
+    Stock left
+      straight, 200 cm       1
+      elbow                  0
+      tee                    0
+      tray in all       200 cm
+
+    Short for the whole plan
+      tray   200 cm
+      elbow       1
+
+    NOT CONNECTED
+      lathe at (400, 300): not enough stock
+
+    """
+  expect_report(input, report, exit_code: 1)
+}
+
+test "waiting points are listed in order among those that can't be reached" with scenarios {
+  input = """
+    floor 0 0 600 400
+    panel 0 200
+    forbid 500 300 600 400 fuel
+    tray 0 200 400 200
+    point 550 350 gauge
+    point 200 400 radio
+    point 200 50 pump
+    point 400 200 lamp
+    stock straight 300 2
+    stock elbow 4
+    stock tee 1
+    """
+  report = """
+    New tray
+      (200, 200) to (200, 400)  200 cm
+
+    Existing tray reused
+      (0, 200) to (400, 200)  400 cm
+
+    Fittings
+      tee at (200, 200)
+
+    Parts needed
+      straight, 200 cm       1
+      elbow                  0
+      tee                    1
+      new tray in all   200 cm
+
+    Cables
+      radio at (200, 400)  400 cm
+      lamp at (400, 200)   400 cm
+      cable in all         800 cm
+
+    Cutting list
+      (200, 200) to (200, 400): 200 from 300
+      splices: 0
+
+    Stock left
+      straight, 300 cm       1
+      straight, 100 cm       1
+      elbow                  4
+      tee                    0
+      tray in all       400 cm
+
+    Short for the whole plan
+      tee  1
+
+    NOT CONNECTED
+      gauge at (550, 350): it is in the forbidden area "fuel"
+      pump at (200, 50): not enough stock
+
+    """
+  expect_report(input, report, exit_code: 1)
+}
+
+test "with a stock of nothing, only existing tray is used" with scenarios {
+  input = """
+    floor 0 0 600 400
+    panel 0 0
+    tray 0 0 300 0
+    point 300 200 radio
+    point 250 0 lamp
+    stock tee 0
+    """
+  report = """
+    Existing tray reused
+      (0, 0) to (250, 0)  250 cm
+
+    Parts needed
+      elbow               0
+      tee                 0
+      new tray in all  0 cm
+
+    Cables
+      lamp at (250, 0)  250 cm
+      cable in all      250 cm
+
+    Stock left
+      elbow           0
+      tee             0
+      tray in all  0 cm
+
+    Short for the whole plan
+      tray   200 cm
+      elbow       1
+
+    NOT CONNECTED
+      radio at (300, 200): not enough stock
+
+    """
+  expect_report(input, report, exit_code: 1)
+}
+
+test "the layout of all the points is used if it fits" with scenarios {
+  input = """
+    floor 0 0 400 400
+    panel 0 0
+    point 400 200 pump
+    point 100 200 lamp
+    stock straight 300 2
+    stock elbow 1
+    """
+  report = """
+    New tray
+      (0, 200) to (400, 200)  400 cm
+      (0, 0) to (0, 200)      200 cm
+
+    Fittings
+      elbow at (0, 200)
+
+    Parts needed
+      straight, 400 cm       1
+      straight, 200 cm       1
+      elbow                  1
+      tee                    0
+      new tray in all   600 cm
+
+    Cables
+      pump at (400, 200)  600 cm
+      lamp at (100, 200)  300 cm
+      cable in all        900 cm
+
+    Cutting list
+      (0, 200) to (400, 200): 1 x 300 + 100 from 300
+      (0, 0) to (0, 200): 1 x 200
+      splices: 1
+
+    Stock left
+      elbow           0
+      tee             0
+      tray in all  0 cm
+
+    """
+  expect_report(input, report, exit_code: 0)
+}
+
+test "a wrong stock line is refused with its number" with scenarios {
+  with_tool(() => {
+    run = run_command(
+      "--no-map",
+      input: "floor 0 0 100 100\npanel 0 0\nstock straight 0 4\npoint 50 0 lamp\n",
+    )
+    expect run == refusal("line 3: a length in stock must be whole centimeters, from 1 to 1000000")
+  })
+}
+
+test "a point that waits gives 1, and is still on the map" with scenarios {
+  with_tool(() => {
+    run = run_command("", input: "{hut}\nstock straight 499 1")
+    expect run.exit_code == 1
+      and run.stderr == "trayplan: there isn't enough stock for some points\n"
+    expect run.stdout.lines().any(line => line.contains("·●·") and line.ends_with("heater"))
+    expect run_command("", input: "{hut}\nstock tee 1\npoint 700 200 mast").stderr
+      == "trayplan: some points can't be reached\n{run.stderr}"
   })
 }

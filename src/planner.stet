@@ -23,8 +23,6 @@ pub data Layout {
 
 pub fn Layout.new_length(self) -> Int { @parts.straights.sum(straight => straight.length()) }
 
-pub fn Layout.reaches_every_point(self) -> Bool { @cables.all(cable => cable.length is not none) }
-
 pub fn plan(site: Site, grid: Grid) -> Layout {
   proved require grid.fits(site)
 

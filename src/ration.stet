@@ -48,7 +48,7 @@ fn choose(site: Site, stock: Stock, is_reachable: [Bool]) -> List<Bool> {
 
   // A point that didn't fit may do so beside a later one, as when its elbow becomes a tee.
   loop {
-    before = is_kept
+    before = copy is_kept
     for at in 0..site.points.size {
       if is_reachable[at] and not is_kept[at] {
         is_kept[at] = true

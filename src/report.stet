@@ -1,11 +1,14 @@
 // The layout and its parts, as text for the electrician.
 import unicode
+import ./cutting { Cutting }
 import ./geometry { Rect, Spot }
 import ./parts { FittingKind, Parts }
 import ./planner { Cable, Layout }
-import ./site { Site }
+import ./ration { Ration, Shortage }
+import ./site { Point, Site }
+import ./stock { Stock }
 
-pub fn describe(site: Site, layout: Layout) -> Text {
+pub fn describe(site: Site, layout: Layout, ration: Ration? = none) -> Text {
   sections = [
     section("New tray", layout.parts.straights.map(run => run_row(run))),
     section("Existing tray reused", layout.parts.reused.map(run => run_row(run))),
@@ -19,10 +22,25 @@ pub fn describe(site: Site, layout: Layout) -> Text {
       ""
     },
     section("Cables", cable_rows(layout.cables)),
-    section("NOT CONNECTED", unreached_rows(site, layout.cables)),
+    if ration is some(given) { describe_stock(given) } else { "" },
+    section("NOT CONNECTED", unconnected_rows(site, layout.cables, ration?.waiting else [])),
   ]
-  sections.filter(text => not text.is_empty()).join("\n")
+  join(sections)
 }
+
+fn describe_stock(ration: Ration) -> Text {
+  join([
+    section("Cutting list", cutting_rows(ration.cuttings)),
+    section("Stock left", stock_rows(ration.left)),
+    if ration.waiting.is_empty() {
+      ""
+    } else {
+      section("Short for the whole plan", shortage_rows(ration.shortage))
+    },
+  ])
+}
+
+fn join(sections: [Text]) -> Text { sections.filter(text => not text.is_empty()).join("\n") }
 
 // Returns nothing if there are no rows. A second column holds numbers, so it's aligned right.
 fn section(title: Str, rows: [List<Text>]) -> Text {
@@ -32,7 +50,7 @@ fn section(title: Str, rows: [List<Text>]) -> Text {
   text
 }
 
-fn centimeters(length: Int) -> Text { "{length.with_commas()} cm" }
+fn centimeters(length: i128) -> Text { "{length.text().with_commas()} cm" }
 
 fn run_row(run: Rect) -> List<Text> { ["{run.start()} to {run.end()}", centimeters(run.length())] }
 
@@ -62,9 +80,47 @@ fn cable_rows(cables: [Cable]) -> List<List<Text>> {
   rows
 }
 
-fn unreached_rows(site: Site, cables: [Cable]) -> List<List<Text>> {
+fn cutting_rows(cuttings: [Cutting]) -> List<List<Text>> {
+  if cuttings.is_empty() { return [] }
+  var rows = cuttings.map(cutting => cutting_row(cutting))
+  rows.push(["splices: {cuttings.sum(cutting => cutting.splices())}"])
+  rows
+}
+
+fn cutting_row(cutting: Cutting) -> List<Text> {
+  var pieces = cutting.whole.map(batch => "{batch.count} x {batch.length.with_commas()}")
+  if cutting.sawn is some(piece) {
+    pieces.push("{piece.length.with_commas()} from {piece.from.with_commas()}")
+  }
+
+  ["{cutting.straight.start()} to {cutting.straight.end()}: {pieces.join(" + ")}"]
+}
+
+fn stock_rows(stock: Stock) -> List<List<Text>> {
+  var rows = List<List<Text>>()
+  for batch in reverse stock.rack.batches {
+    rows.push(["straight, {centimeters(batch.length)}", "{batch.count}"])
+  }
+
+  rows.push(["elbow", "{stock.elbows}"])
+  rows.push(["tee", "{stock.tees}"])
+  rows.push(["tray in all", centimeters(stock.rack.length)])
+  rows
+}
+
+fn shortage_rows(shortage: Shortage) -> List<List<Text>> {
+  var rows = List<List<Text>>()
+  if shortage.tray > 0 { rows.push(["tray", centimeters(shortage.tray)]) }
+  if shortage.elbows > 0 { rows.push(["elbow", "{shortage.elbows}"]) }
+  if shortage.tees > 0 { rows.push(["tee", "{shortage.tees}"]) }
+  rows
+}
+
+fn unconnected_rows(site: Site, cables: [Cable], waiting: [Point]) -> List<List<Text>> {
   cables.filter(cable => cable.length is none).map(cable => {
-    ["{cable.point.name} at {cable.point.spot}: {why_unreached(site, cable.point.spot)}"]
+    point = cable.point
+    reason = if waiting.has(point) { "not enough stock" } else { why_unreached(site, point.spot) }
+    ["{point.name} at {point.spot}: {reason}"]
   })
 }
 
