@@ -3,6 +3,7 @@
 // Reads a station's plan from the named file, or from standard input, and prints the cable tray
 // that it needs.
 import cli
+import cores
 import io
 import system
 import ./drawing
@@ -64,7 +65,7 @@ fn main() -> u8 {
   options = cli.read<Options>("trayplan") catch e { return cli.report(e) }
   station = read_site(options.file) catch e { return report_error(2, e.message) }
   grid = Grid.new(station)
-  (layout, ration) = plan(station, grid)
+  (layout, ration) = plan(station, grid, cores.count())
   map = if options.no_map { "" } else { drawing.draw(station, grid, layout.parts) + "\n" }
   output = map + report.describe(station, layout, ration)
   io.with_stdout(add => add(output)) catch e {

@@ -1,4 +1,5 @@
 // Decides which points the stock connects, and which have to wait.
+import parallel
 import ./cutting { Cutting, CuttingList }
 import ./grid { Grid }
 import ./planner { Layout }
@@ -26,8 +27,10 @@ pub data Ration {
   shortage: Shortage,    // For the layout of all the points.
 }
 
-// Plans a site within its stock, if it has any.
-pub fn plan(site: Site, grid: Grid) -> (Layout, Ration?) {
+pub type CoreCount = Int where it >= 1
+
+// Plans a site within its stock, if it has any. The answer is the same on any number of cores.
+pub fn plan(site: Site, grid: Grid, core_count: CoreCount = 1) -> (Layout, Ration?) {
   proved require grid.fits(site)
 
   whole = planner.plan(site, grid)
@@ -35,29 +38,59 @@ pub fn plan(site: Site, grid: Grid) -> (Layout, Ration?) {
   layout = if fits(whole, stock) {
     whole
   } else {
-    is_reachable = whole.cables.map(cable => cable.length is not none)
-    planner.connect_others(site, grid, layout_of(site, choose(site, stock, is_reachable)))
+    planner.connect_others(site, grid, layout_of(site, choose(site, stock, whole, core_count)))
   }
 
   (layout, Ration.of(layout, whole, stock))
 }
 
-// Returns whether each of the site's points is kept.
-fn choose(site: Site, stock: Stock, is_reachable: [Bool]) -> List<Bool> {
-  var is_kept = List.filled(site.points.size, false)
+// Returns whether each of the site's points is kept. The points take turns in a queue, round after
+// round, until all that remain have been refused since the last one was kept.
+fn choose(site: Site, stock: Stock, whole: Layout, core_count: CoreCount) -> List<Bool> {
+  var queue = List<Size>(), refused = List<Size>()
+  for at, cable in whole.cables {
+    if cable.length is not none { queue.push(at) }
+  }
 
-  // A point that didn't fit may do so beside a later one, as when its elbow becomes a tee.
-  loop {
-    before = copy is_kept
-    for at in 0..site.points.size {
-      if is_reachable[at] and not is_kept[at] {
+  var is_kept = List.filled(site.points.size, false), last_did_fit = true
+  while not queue.is_empty() {
+    trials = next_trials(is_kept, queue.first_items(core_count), will_fit: last_did_fit)
+    does_fit = parallel.map(trials, trial => fits(layout_of(site, trial), stock))
+    for turn, trial in trials {
+      if trial != with_point(is_kept, queue[0]) { break }  // It rests on a wrong guess.
+      at = queue.remove(0)
+      last_did_fit = does_fit[turn]
+      if last_did_fit {
         is_kept[at] = true
-        is_kept[at] = fits(layout_of(site, is_kept), stock)
+
+        // A point that didn't fit may do so beside this one, as when its elbow becomes a tee.
+        queue.extend(refused)
+        refused.clear()
+      } else {
+        refused.push(at)
       }
     }
-
-    if is_kept == before { return is_kept }
   }
+
+  is_kept
+}
+
+// Each turn takes a whole layout, so several are planned at once, on a guess at how they'll go.
+// Returns the points that each would have.
+fn next_trials(is_kept: [Bool], next: [Size], will_fit: Bool) -> List<List<Bool>> {
+  var trials = List<List<Bool>>()
+  for at in next {
+    before = if will_fit and trials.last() is some(last) { last[..] } else { is_kept }
+    trials.push(with_point(before, at))
+  }
+
+  trials
+}
+
+fn with_point(is_kept: [Bool], at: Size) -> List<Bool> {
+  var more = copy is_kept
+  more[at] = true
+  more
 }
 
 // It has a grid of its own, since the lines through the other points could change how a tie falls.

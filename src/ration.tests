@@ -65,14 +65,19 @@ fn kept_by_hand(site: Site, reachable: [Point]) -> List<Point> {
   kept
 }
 
-test "the points that get a cable are those that the ticket's rules give" (seed: u64) {
+type FewCores = Int where 1 <= it <= 5
+
+test "the points that get a cable are those that the ticket's rules give" (
+  seed: u64,
+  cores: FewCores,
+) {
   site = stocked(random_site(seed, max_points: 9), seed)
   ways = costs_from(site.panel, open_units(site), existing_units(site))
   reachable = site.points.filter(point => ways.has(point.spot))
   expected = layout_with(site, kept_by_hand(site, reachable))
   joined = costs_from(site.panel, Set.of(units_in(expected.parts.straights + site.trays)))
 
-  (layout, some(ration)) = plan(site, Grid.new(site)) else panic("the site has stock")
+  (layout, some(ration)) = plan(site, Grid.new(site), cores) else panic("the site has stock")
   expect layout.parts.straights == expected.parts.straights
   expect layout.parts.fittings == expected.parts.fittings and layout.saved == expected.saved
   expect layout.cables.map(cable => cable.length)
