@@ -1,7 +1,10 @@
 // Checks a printed report against its site, by the rules in NOTES.md. It calls none of the
 // planner's functions, and unlike the model in src/, it can take a site of any size.
+part audit_stock
+
 import /src/geometry { Coordinate, Rect, Spot }
 import /src/site { Site }
+import /src/stock { Stock }
 
 pub type Fault =
   | unreadable
@@ -17,6 +20,10 @@ pub type Fault =
   | wrong_cables
   | wrong_fittings
   | wrong_parts
+  | wrong_cutting
+  | not_in_stock
+  | wrong_stock_left
+  | wrong_reason
 
 pub fn check(site: Site, report: Str) {
   new_runs = rows_under("New tray", report).map(row => read_run(row))
@@ -32,6 +39,7 @@ pub fn check(site: Site, report: Str) {
   check_cables(site, distances, report)
   check_unconnected(site, mesh, distances, report)
   check_parts(site, mesh, new_runs, report)
+  if site.stock is some(stock) { check_stock(stock, new_runs, report) }
 }
 
 // The rows of a section, without their padding.
@@ -174,13 +182,21 @@ fn check_cables(site: Site, distances: Map<Spot, Int>, report: Str) {
 
 fn check_unconnected(site: Site, mesh: Mesh, distances: Map<Spot, Int>, report: Str) {
   points = site.points.filter(point => not distances.has(point.spot))
-  listed = rows_under("NOT CONNECTED", report).map(row => "{row.cut(':').0}")
+  rows = rows_under("NOT CONNECTED", report)
+  listed = rows.map(row => "{row.cut(':').0}")
   if listed != points.map(point => "{point.name} at {point.spot}") { fail Fault.wrong_cables }
   if points.is_empty() { return }
 
   ways = mesh.links_in(site.floors).filter(link => is_clear(link, site)) + mesh.links_in(site.trays)
   reachable = distances_from(site.panel, ways)
-  if points.any(point => reachable.has(point.spot)) { fail Fault.point_left_out }
+  for at, point in points {
+    is_waiting = rows[at].ends_with(": not enough stock")
+    if reachable.has(point.spot) {
+      if site.stock is none or not is_waiting { fail Fault.point_left_out }
+    } else if is_waiting {
+      fail Fault.wrong_reason
+    }
+  }
 }
 
 // Returns where elbows and tees are needed. A spot that needs two tees is listed twice.

@@ -1,13 +1,21 @@
 import /src/grid { Grid }
 import /src/model
-import /src/planner
+import /src/ration { plan, stocked }
 import /src/report { describe }
 import /src/site { parse }
 
-fn report_for(station: Site) -> Text { describe(station, planner.plan(station, Grid.new(station))) }
+fn report_for(station: Site) -> Text {
+  (layout, ration) = plan(station, Grid.new(station))
+  describe(station, layout, ration)
+}
 
 test "the report on a site of any size keeps the rules" (seed: u64) {
   station = model.wide_site(seed, max_points: 9)
+  expect check(station, report_for(station)) succeeds
+}
+
+test "the report on a site of any size keeps within its stock" (seed: u64) {
+  station = stocked(model.wide_site(seed, max_points: 9), seed)
   expect check(station, report_for(station)) succeeds
 }
 
@@ -35,6 +43,20 @@ test "the audit finds each kind of mistake in a report" {
     ("80 cm", "90 cm", :wrong_parts),
   ]
   station = parse(hut)
+  for (right, wrong, fault) in cases {
+    expect check(station, report_for(station).replace(right, wrong)) fails fault
+  }
+}
+
+test "the audit finds each kind of mistake about stock" {
+  cases: List<(Str, Str, Fault)> = [
+    ("35 from 50", "34 from 50", :wrong_cutting),
+    ("splices: 0", "splices: 1", :wrong_cutting),
+    ("1 x 15", "15 from 50", :not_in_stock),
+    ("straight, 20 cm", "straight, 21 cm", :wrong_stock_left),
+    ("it is outside the floor", "not enough stock", :wrong_reason),
+  ]
+  station = parse(hut + "point 200 0 mast\nstock straight 50 2\nstock tee 1")
   for (right, wrong, fault) in cases {
     expect check(station, report_for(station).replace(right, wrong)) fails fault
   }

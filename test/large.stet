@@ -13,12 +13,12 @@ fn Dice.below(edit self, limit: Int) -> Int {
   @seed % limit
 }
 
-// 200 points, 40 forbidden areas and 20 trays, with hardly a coordinate in common, within 200 m of
+// Some points, 40 forbidden areas and 20 trays, with hardly a coordinate in common, within 200 m of
 // a panel at (corner, corner). The points are in the southern half of each 20 m band, and the areas
 // in the northern half, so on a whole floor all can be reached.
-fn equipment(corner: Int) -> Text {
+fn equipment(corner: Int, points: Int = 200) -> Text {
   var dice = Dice {}, plan = "panel {corner} {corner}\n"
-  for number in 0..200 {
+  for number in 0..points {
     x = corner + dice.below(20_000)
     band = corner + dice.below(10) * 2000
     plan.add("point {x} {band + dice.below(1000)} p{number}\n")
@@ -77,4 +77,16 @@ fn main() {
   for total in ["new tray in all", "cable in all"] {
     if not detour.contains("{total} 6,000,000,000 cm") { panic("the way around the wall is wrong") }
   }
+
+  too_little = "stock straight 300 200\nstock elbow 25\nstock tee 30\n"
+  rationed = audited_report(
+    "floor 0 0 20000 20000\n" + too_little + equipment(corner: 0, points: 50),
+    exit_code: 1,
+  )
+  if not rationed.contains("splices") { panic("none of the stock was used") }
+
+  // The way around the wall takes thousands of different lengths.
+  var many_lengths = "stock elbow 1000000\nstock straight 1 1000000\n"
+  for length in reverse 900_000..=1_000_000 { many_lengths.add("stock straight {length} 1\n") }
+  _ = audited_report(many_lengths + widest, exit_code: 0)
 }
