@@ -96,15 +96,24 @@ pub fn pull(site: Site, grid: Grid, proposal: Proposal) -> Network {
 // tray and the existing trays lead to.
 pub fn pull_others(site: Site, grid: Grid, partial: Network) -> Network {
   proved require grid.fits(site)
+  claim is_laid_on(result, site, grid)
+  claim every stop in partial.stops { result.reaches(stop.spot) }
 
   // That network's grid had fewer lines, so it's copied a step at a time. Pulling its cables again
   // could send them another way of the same length.
   var network = Network.new(site.panel), proposal = Proposal.new()
-  for stop in partial.stops {
+  for at, stop in partial.stops {
+    invariant is_laid_on(network, site, grid)
+    invariant every done in partial.stops[..at] { network.reaches(done.spot) }
+
     var here = network.find(partial.stops[stop.parent].spot) else panic("a parent comes first")
     while direction_to(network.stops[here].spot, stop.spot) is some(direction) {
+      invariant is_laid_on(network, site, grid)
+      invariant every done in partial.stops[..at] { network.reaches(done.spot) }
+
       node = grid.node_at(network.stops[here].spot)
       step = grid.step(node, direction) else panic("both grids allow the same tray")
+      proof step_is_allowed(grid, site, node, direction)
       proposal.add(node, step.to)
       here = network.extend(here, grid.spot(step.to), step.is_new)
     }
@@ -120,6 +129,12 @@ fn direction_to(from: Spot, to: Spot) -> Direction? {
 
 fn pull_onto(take network: Network, site: Site, grid: Grid, proposal: Proposal) -> Network {
   proved require grid.fits(site) and is_laid_on(network, site, grid)
+  claim is_laid_on(result, site, grid) and (old network).stops.is_prefix_of(result.stops)
+  claim every point in site.points {
+    if proposal.joins(grid, grid.node_for(site.panel), grid.node_for(point.spot)) {
+      result.reaches(point.spot)
+    }
+  }
 
   arrivals = shortest_routes(grid, grid.node_at(site.panel), proposal)
   prove is_in(grid.node_for(site.panel), arrivals.keys())
@@ -128,7 +143,7 @@ fn pull_onto(take network: Network, site: Site, grid: Grid, proposal: Proposal) 
       if is_in(grid.node_for(done.spot), arrivals.keys()) { network.reaches(done.spot) }
     }
 
-    invariant is_laid_on(network, site, grid)
+    invariant is_laid_on(network, site, grid) and (old network).stops.is_prefix_of(network.stops)
 
     node = grid.node_at(point.spot)
     if arrivals.has(node) {

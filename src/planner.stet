@@ -14,48 +14,86 @@ import ./site { ForbiddenArea, Point, Site }
 // A point that isn't connected has no length.
 pub data Cable { point: Point, length: Int? }
 
-pub data Layout {
-  parts: Parts,
-  cables: List<Cable>,  // One for each of the site's points, in order.
-  saved: Int,           // The new tray that replacing branches saved.
-  network: Network,     // What the parts and the cables are measured on.
+pub type Layout {
+  pub readonly parts: Parts,
+  pub readonly cables: List<Cable>,  // One for each of the site's points, in order.
+  pub readonly saved: Int,           // The new tray that replacing branches saved.
+  pub readonly network: Network,     // What the parts and the cables are measured on.
+  pub readonly site: ProofOnly<Site>,
 }
+  // The parts and the cables come from one network, which starts at the panel.
+  claim @network.panel() == @site.panel
+
+  // Each piece runs east to west or north to south.
+  claim every stop in @network.stops[1..] { is_straight(@network.piece(stop)) }
+
+  // Pieces meet only at their ends, so the tray has no route that the tree doesn't have.
+  claim every later in 1..@network.stops.size {
+    every at in 1..later {
+      meet_only_at_ends(@network.piece(@network.stops[at]), @network.piece(@network.stops[later]))
+    }
+  }
+
+  // The lists give just the network's tray, as straight runs.
+  claim every run in @parts.straights + @parts.reused { is_straight(run) }
+  claim every tray: Centimeter {
+    times_listed(tray, @parts.straights) == @network.times_laid(tray, is_new: true)
+      and times_listed(tray, @parts.reused) == @network.times_laid(tray, is_new: false)
+  }
+
+  // Shared tray is counted once.
+  claim every tray: Centimeter {
+    times_listed(tray, @parts.straights) + times_listed(tray, @parts.reused) <= 1
+  }
+
+  claim @parts.straights.sum(straight => straight.length())
+    == @network.stops.sum(stop => if stop.is_new { stop.length } else { 0 })
+
+  // Just the points on the network get a cable, and each is counted in full.
+  claim every cable in @cables {
+    (cable.length is not none) == @network.reaches(cable.point.spot)
+  }
+
+  claim every cable in @cables {
+    every at, stop in @network.stops {
+      if stop.spot == cable.point.spot {
+        cable.length is some(length) and length == route_length(@network.stops, at)
+      }
+    }
+  }
+
+  // No cable is too short to reach the panel.
+  claim every cable in @cables {
+    if cable.length is some(length) { length >= distance(@site.panel, cable.point.spot) }
+  }
+
+  // New tray stays on the floor, and isn't laid where there's tray already.
+  claim every tray: Centimeter {
+    if times_listed(tray, @parts.straights) > 0 {
+      is_clear(@site, tray) and not is_existing(@site, tray)
+    }
+  }
+
+  // Tray that's said to be reused is there.
+  claim every tray: Centimeter {
+    if times_listed(tray, @parts.reused) > 0 { is_existing(@site, tray) }
+  }
+
+  // No spot on any new tray is in a forbidden area, or on its edge.
+  claim every straight in @parts.straights {
+    every area in @site.forbidden {
+      every spot: Spot { not (lies_in(spot, straight) and lies_in(spot, area.rect)) }
+    }
+  }
+
+  // No point is left out of the list of cables.
+  claim @cables.map(cable => cable.point) == @site.points
 
 pub fn Layout.new_length(self) -> Int { @parts.straights.sum(straight => straight.length()) }
 
 pub fn plan(site: Site, grid: Grid) -> Layout {
   proved require grid.fits(site)
-
-  // The parts and the cables come from one network, which starts at the panel.
-  claim result.network.panel() == site.panel
-
-  // Each piece runs east to west or north to south.
-  claim every stop in result.network.stops[1..] { is_straight(result.network.piece(stop)) }
-
-  // Pieces meet only at their ends, so the tray has no route that the tree doesn't have.
-  claim every later in 1..result.network.stops.size {
-    every at in 1..later {
-      meet_only_at_ends(
-        result.network.piece(result.network.stops[at]),
-        result.network.piece(result.network.stops[later]),
-      )
-    }
-  }
-
-  // The lists give just the network's tray, as straight runs.
-  claim every run in result.parts.straights + result.parts.reused { is_straight(run) }
-  claim every tray: Centimeter {
-    times_listed(tray, result.parts.straights) == result.network.times_laid(tray, is_new: true)
-      and times_listed(tray, result.parts.reused) == result.network.times_laid(tray, is_new: false)
-  }
-
-  // Shared tray is counted once.
-  claim every tray: Centimeter {
-    times_listed(tray, result.parts.straights) + times_listed(tray, result.parts.reused) <= 1
-  }
-
-  claim result.parts.straights.sum(straight => straight.length())
-    == result.network.stops.sum(stop => if stop.is_new { stop.length } else { 0 })
+  claim identical(result.site, site)
 
   // Each point that tray can reach gets a cable.
   claim every cable in result.cables {
@@ -63,46 +101,6 @@ pub fn plan(site: Site, grid: Grid) -> Layout {
       if is_way(site, way, site.panel, cable.point.spot) { cable.length is not none }
     }
   }
-
-  // Just the points on the network get a cable, and each is counted in full.
-  claim every cable in result.cables {
-    (cable.length is not none) == result.network.reaches(cable.point.spot)
-  }
-
-  claim every cable in result.cables {
-    every at, stop in result.network.stops {
-      if stop.spot == cable.point.spot {
-        cable.length is some(length) and length == route_length(result.network.stops, at)
-      }
-    }
-  }
-
-  // No cable is too short to reach the panel.
-  claim every cable in result.cables {
-    if cable.length is some(length) { length >= distance(site.panel, cable.point.spot) }
-  }
-
-  // New tray stays on the floor, and isn't laid where there's tray already.
-  claim every tray: Centimeter {
-    if times_listed(tray, result.parts.straights) > 0 {
-      is_clear(site, tray) and not is_existing(site, tray)
-    }
-  }
-
-  // Tray that's said to be reused is there.
-  claim every tray: Centimeter {
-    if times_listed(tray, result.parts.reused) > 0 { is_existing(site, tray) }
-  }
-
-  // No spot on any new tray is in a forbidden area, or on its edge.
-  claim every straight in result.parts.straights {
-    every area in site.forbidden {
-      every spot: Spot { not (lies_in(spot, straight) and lies_in(spot, area.rect)) }
-    }
-  }
-
-  // No point is left out of the list of cables.
-  claim result.cables.map(cable => cable.point) == site.points
 
   // The saving is measured on that network too.
   claim result.saved == grow.grow(site, grid).new_length - result.network.new_length
@@ -117,6 +115,12 @@ pub fn plan(site: Site, grid: Grid) -> Layout {
 // tray.
 pub fn connect_others(site: Site, grid: Grid, partial: Layout) -> Layout {
   proved require grid.fits(site)
+  claim identical(result.site, site)
+  claim result.parts.straights == partial.parts.straights
+  claim result.parts.fittings == partial.parts.fittings
+
+  // No point loses its cable.
+  claim every stop in partial.network.stops { result.network.reaches(stop.spot) }
 
   layout = Layout.of(site, grid, cables.pull_others(site, grid, partial.network), partial.saved)
   if layout.parts.straights != partial.parts.straights
@@ -148,6 +152,7 @@ fn Layout.of(site: Site, grid: Grid, take network: Network, saved: Int) -> Layou
     cables: site.points.map(point => Cable { point, length: network.cable_length(point.spot) }),
     saved,
     network,
+    site: proof_only(site),
   }
 }
 
