@@ -9,17 +9,35 @@ pub data Batch { length: PieceLength, count: Size }
 
 pub fn Batch.tray(self) -> i128 { i128(@length) * @count }
 
+pub spec fn tray_in(batches: [Batch]) -> Int { batches.sum(batch => batch.length * batch.count) }
+
+pub spec fn pieces_of(length: Int, batches: [Batch]) -> Int {
+  batches.sum(batch => if batch.length == length { batch.count } else { 0 })
+}
+
 // The straight pieces on hand: one batch for each length that there is, shortest first.
 pub type Rack {
   pub readonly batches: List<Batch>,
   pub readonly length: i128,  // The tray in all. Ten million lines of stock would overflow an Int.
 }
+  claim @length == tray_in(@batches)
 
 pub fn Rack.of(batches: [Batch]) -> Rack {
-  var rack = Rack { batches: [], length: 0 }
+  claim every length: Int {
+    pieces_of(length, result.batches) == pieces_of(length, batches)
+  }
 
   // In this order each goes at the end, so none has to be moved.
-  for batch in batches.sorted_by(batch => batch.length) { rack.add(batch) }
+  in_order = batches.sorted_by(batch => batch.length)
+  var rack = Rack { batches: [], length: 0 }
+  for at, batch in in_order {
+    invariant every length: Int {
+      pieces_of(length, rack.batches) == pieces_of(length, in_order[..at])
+    }
+
+    rack.add(batch)
+  }
+
   rack
 }
 
@@ -29,9 +47,14 @@ pub fn Rack.place_for(self, length: Int) -> Size {
 }
 
 pub fn Rack.add(edit self, batch: Batch) {
+  claim @length == old @length + batch.length * batch.count
+  claim every length: Int {
+    pieces_of(length, @batches) == pieces_of(length, old @batches) + pieces_of(length, [batch])
+  }
+
   if batch.count == 0 { return }
-  @length += batch.tray()
   at = @place_for(batch.length)
+  @length += batch.tray()
   if at < @batches.size and @batches[at].length == batch.length {
     @batches[at].count += batch.count
   } else {
@@ -42,6 +65,11 @@ pub fn Rack.add(edit self, batch: Batch) {
 // Takes out some of the batch at a position, and returns them.
 pub fn Rack.remove(edit self, at: Size, count: Size) -> Batch {
   require at < @batches.size and count <= @batches[at].count
+  claim result.length == (old @batches)[at].length and result.count == count
+  claim @length == old @length - result.length * result.count
+  claim every length: Int {
+    pieces_of(length, @batches) == pieces_of(length, old @batches) - pieces_of(length, [result])
+  }
 
   taken = Batch { length: @batches[at].length, count }
   @length -= taken.tray()
