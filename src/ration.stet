@@ -2,9 +2,10 @@
 import parallel
 import ./cutting { Cutting, CuttingList }
 import ./grid { Grid }
+import ./parts { Parts }
 import ./planner { Layout }
 import ./site { Point, Site }
-import ./stock { Stock }
+import ./stock { Stock, tray_in }
 
 // How far a layout exceeds the stock. Each is 0 if there's enough.
 pub data Shortage { tray: Int = 0, elbows: Int = 0, tees: Int = 0 }
@@ -17,7 +18,17 @@ fn Shortage.of(layout: Layout, stock: Stock) -> Shortage {
   }
 }
 
-fn fits(layout: Layout, stock: Stock) -> Bool { Shortage.of(layout, stock) == Shortage {} }
+fn fits(layout: Layout, stock: Stock) -> Bool {
+  claim result == is_within(layout.parts, stock)
+
+  Shortage.of(layout, stock) == Shortage {}
+}
+
+spec fn is_within(parts: Parts, stock: Stock) -> Bool {
+  parts.straights.sum(straight => straight.length()) <= tray_in(stock.rack.batches)
+    and parts.fittings.count(fitting => fitting.kind == :elbow) <= stock.elbows
+    and parts.fittings.count(fitting => fitting.kind == :tee) <= stock.tees
+}
 
 // What becomes of the stock.
 pub data Ration {
@@ -27,11 +38,35 @@ pub data Ration {
   shortage: Shortage,    // For the layout of all the points.
 }
 
+spec fn accounts_for(ration: Ration, parts: Parts, stock: Stock) -> Bool {
+  is_permutation(ration.cuttings.map(cutting => cutting.straight), parts.straights)
+    and parts.straights.sum(straight => straight.length()) + tray_in(ration.left.rack.batches)
+      == tray_in(stock.rack.batches)
+    and parts.fittings.count(fitting => fitting.kind == :elbow) + ration.left.elbows == stock.elbows
+    and parts.fittings.count(fitting => fitting.kind == :tee) + ration.left.tees == stock.tees
+}
+
 pub type CoreCount = Int where it >= 1
 
 // Plans a site within its stock, if it has any. The answer is the same on any number of cores.
 pub fn plan(site: Site, grid: Grid, core_count: CoreCount = 1) -> (Layout, Ration?) {
   proved require grid.fits(site)
+  claim identical(result.0.site, site)
+  claim (result.1 is none) == (site.stock is none)
+
+  // Stock changes the layout only if there's too little.
+  claim if not (site.stock is some(stock)
+      and not is_within(planner.plan(site, grid).parts, stock)) {
+    identical(result.0, planner.plan(site, grid))
+  }
+
+  // No answer uses more than there is.
+  claim if site.stock is some(stock) { is_within(result.0.parts, stock) }
+
+  // The cutting list is for that layout and that stock, and the parts used and left add up to it.
+  claim if site.stock is some(stock) and result.1 is some(ration) {
+    accounts_for(ration, result.0.parts, stock)
+  }
 
   whole = planner.plan(site, grid)
   stock = site.stock else return (whole, none)
@@ -47,6 +82,17 @@ pub fn plan(site: Site, grid: Grid, core_count: CoreCount = 1) -> (Layout, Ratio
 // Returns whether each of the site's points is kept. The points take turns in a queue, round after
 // round, until all that remain have been refused since the last one was kept.
 fn choose(site: Site, stock: Stock, whole: Layout, core_count: CoreCount) -> List<Bool> {
+  proved require whole.cables.size == site.points.size
+  claim result.size == site.points.size
+  claim if result.has(true) { would_fit(site, result, stock) }
+
+  // A reachable point is left out only if the layout of it and the kept points doesn't fit.
+  claim every at, cable in whole.cables {
+    if cable.length is not none and not result[at] {
+      not would_fit(site, result.with_item_at(at, true), stock)
+    }
+  }
+
   var queue = List<Size>(), refused = List<Size>()
   for at, cable in whole.cables {
     if cable.length is not none { queue.push(at) }
@@ -54,9 +100,29 @@ fn choose(site: Site, stock: Stock, whole: Layout, core_count: CoreCount) -> Lis
 
   var is_kept = List.filled(site.points.size, false), last_did_fit = true
   while not queue.is_empty() {
+    invariant is_kept.size == site.points.size
+    invariant if is_kept.has(true) { would_fit(site, is_kept, stock) }
+    invariant every at, cable in whole.cables {
+      cable.length is none or is_kept[at] or (any other in queue + refused { other == at })
+    }
+
+    invariant every at in refused {
+      at < is_kept.size and not would_fit(site, is_kept.with_item_at(at, true), stock)
+    }
+
     trials = next_trials(is_kept, queue.first_items(core_count), will_fit: last_did_fit)
-    does_fit = parallel.map(trials, trial => fits(layout_of(site, trial), stock))
+    does_fit = parallel.map(trials, trial => would_fit(site, trial, stock))
     for turn, trial in trials {
+      invariant is_kept.size == site.points.size
+      invariant if is_kept.has(true) { would_fit(site, is_kept, stock) }
+      invariant every at, cable in whole.cables {
+        cable.length is none or is_kept[at] or (any other in queue + refused { other == at })
+      }
+
+      invariant every at in refused {
+        at < is_kept.size and not would_fit(site, is_kept.with_item_at(at, true), stock)
+      }
+
       if trial != with_point(is_kept, queue[0]) { break }  // It rests on a wrong guess.
       at = queue.remove(0)
       last_did_fit = does_fit[turn]
@@ -88,9 +154,16 @@ fn next_trials(is_kept: [Bool], next: [Size], will_fit: Bool) -> List<List<Bool>
 }
 
 fn with_point(is_kept: [Bool], at: Size) -> List<Bool> {
+  require at < is_kept.size
+  claim result == is_kept.with_item_at(at, true)
+
   var more = copy is_kept
   more[at] = true
   more
+}
+
+fn would_fit(site: Site, is_kept: [Bool], stock: Stock) -> Bool {
+  fits(layout_of(site, is_kept), stock)
 }
 
 // It has a grid of its own, since the lines through the other points could change how a tie falls.
@@ -105,6 +178,8 @@ fn layout_of(site: Site, is_kept: [Bool]) -> Layout {
 }
 
 fn Ration.of(layout: Layout, whole: Layout, stock: Stock) -> Ration {
+  claim accounts_for(result, layout.parts, stock)
+
   var waiting = List<Point>()
   for at, cable in layout.cables {
     if cable.length is none and whole.cables[at].length is not none { waiting.push(cable.point) }
