@@ -1,9 +1,11 @@
 // Decides which points the stock connects, and which have to wait.
 import parallel
 import ./cutting { Cutting, CuttingList }
+import ./geometry { Spot }
 import ./grid { Grid }
 import ./parts { Parts }
 import ./planner { Layout }
+import ./rules { can_pass, is_way }
 import ./site { Point, Site }
 import ./stock { Stock, tray_in }
 
@@ -63,6 +65,17 @@ pub fn plan(site: Site, grid: Grid, core_count: CoreCount = 1) -> (Layout, Ratio
   // No answer uses more than there is.
   claim if site.stock is some(stock) { is_within(result.0.parts, stock) }
 
+  // A reachable point goes without a cable only if the layout of it and the kept points doesn't
+  // fit.
+  claim if site.stock is some(stock) {
+    is_kept = choose(site, stock, planner.plan(site, grid), core_count)
+    every at, cable in result.0.cables {
+      if cable.length is none and is_reachable(site, cable.point) {
+        not would_fit(site, is_kept.with_item_at(at, true), stock)
+      }
+    }
+  }
+
   // The cutting list is for that layout and that stock, and the parts used and left add up to it.
   claim if site.stock is some(stock) and result.1 is some(ration) {
     accounts_for(ration, result.0.parts, stock)
@@ -70,13 +83,28 @@ pub fn plan(site: Site, grid: Grid, core_count: CoreCount = 1) -> (Layout, Ratio
 
   whole = planner.plan(site, grid)
   stock = site.stock else return (whole, none)
-  layout = if fits(whole, stock) {
-    whole
-  } else {
-    planner.connect_others(site, grid, layout_of(site, choose(site, stock, whole, core_count)))
-  }
-
+  if fits(whole, stock) { return (whole, Ration.of(whole, whole, stock)) }
+  layout = connect_kept(site, grid, choose(site, stock, whole, core_count))
   (layout, Ration.of(layout, whole, stock))
+}
+
+fn connect_kept(site: Site, grid: Grid, is_kept: [Bool]) -> Layout {
+  proved require grid.fits(site) and is_kept.size == site.points.size
+  claim identical(result.site, site) and reaches_kept(result, site, is_kept)
+  claim result.parts.straights == layout_of(site, is_kept).parts.straights
+  claim result.parts.fittings == layout_of(site, is_kept).parts.fittings
+
+  planner.connect_others(site, grid, layout_of(site, is_kept))
+}
+
+spec fn reaches_kept(layout: Layout, site: Site, is_kept: [Bool]) -> Bool {
+  every at, point in site.points {
+    if is_kept.get(at) == true and is_reachable(site, point) { layout.network.reaches(point.spot) }
+  }
+}
+
+spec fn is_reachable(site: Site, point: Point) -> Bool {
+  any way: List<Spot> { is_way(site, way, site.panel, point.spot) }
 }
 
 // Returns whether each of the site's points is kept. The points take turns in a queue, round after
@@ -168,12 +196,25 @@ fn would_fit(site: Site, is_kept: [Bool], stock: Stock) -> Bool {
 
 // It has a grid of its own, since the lines through the other points could change how a tie falls.
 fn layout_of(site: Site, is_kept: [Bool]) -> Layout {
+  require is_kept.size == site.points.size
+  claim reaches_kept(result, site, is_kept)
+
   var points = List<Point>()
   for at, point in site.points {
+    invariant every done in 0..at {
+      if is_kept[done] {
+        any kept in points { kept.spot == site.points[done].spot }
+      }
+    }
+
     if is_kept[at] { points.push(point) }
   }
 
   fewer = Site { ..site, points, stock: none }
+  prove every from: Spot {
+    every to: Spot { can_pass(fewer, from, to) == can_pass(site, from, to) }
+  }
+
   planner.plan(fewer, Grid.new(fewer))
 }
 
