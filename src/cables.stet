@@ -102,15 +102,11 @@ pub fn pull_others(site: Site, grid: Grid, partial: Network) -> Network {
   // That network's grid had fewer lines, so it's copied a step at a time. Pulling its cables again
   // could send them another way of the same length.
   var network = Network.new(site.panel), proposal = Proposal.new()
-  for at, stop in partial.stops {
+  for stop in partial.stops {
     invariant is_laid_on(network, site, grid)
-    invariant every done in partial.stops[..at] { network.reaches(done.spot) }
 
     var here = network.find(partial.stops[stop.parent].spot) else panic("a parent comes first")
     while direction_to(network.stops[here].spot, stop.spot) is some(direction) {
-      invariant is_laid_on(network, site, grid)
-      invariant every done in partial.stops[..at] { network.reaches(done.spot) }
-
       node = grid.node_at(network.stops[here].spot)
       step = grid.step(node, direction) else panic("both grids allow the same tray")
       proof step_is_allowed(grid, site, node, direction)

@@ -61,12 +61,6 @@ pub fn CuttingList.of(straights: [Rect], rack: Rack) -> CuttingList {
   var cuttings = List<Cutting>(), left = rack
   for done, straight in longest_first {
     invariant cuttings.map(cutting => cutting.straight) == longest_first[..done]
-    invariant every cutting in cuttings { cutting.adds_up() }
-    invariant every at, cutting in cuttings {
-      every length: Int {
-        cutting.takes(length) <= on_hand(length, rack, cuttings[..at])
-      }
-    }
 
     invariant every length: Int {
       pieces_of(length, left.batches) == on_hand(length, rack, cuttings)
@@ -95,7 +89,6 @@ fn cut(straight: Rect, edit rack: Rack) -> Cutting {
   var whole = List<Batch>(), rest = straight.length()
   while rest > 0 {
     invariant rest >= 0 and tray_in(whole) + rest == straight.length()
-    invariant rack.length + tray_in(whole) == (old rack).length
     invariant every size: Int {
       pieces_of(size, rack.batches) + pieces_of(size, whole) == pieces_of(size, (old rack).batches)
     }

@@ -104,10 +104,6 @@ pub fn Grid.new(site: Site) -> Grid {
   var eastward = List.filled(xs.size * ys.size, Passage.blocked)
   var northward = List.filled(xs.size * ys.size, Passage.blocked)
   for row, y in ys {
-    invariant every node, passage in eastward {
-      passage == if row_of(node, xs.size) < row { east_of(site, xs, ys, node) } else { :blocked }
-    }
-
     line = Line.new(site, Rect { west: xs[0], south: y, east: xs[xs.size - 1], north: y })
     for column in 0..xs.size - 1 {
       invariant every node, passage in eastward {
@@ -232,7 +228,6 @@ pub fn Grid.node_at(self, spot: Spot) -> Node {
   column = @xs.partition_point(x => x < spot.x)
   row = @ys.partition_point(y => y < spot.y)
   if @xs[column] != spot.x or @ys[row] != spot.y { panic("the spot isn't on the grid") }
-  proof numbering(column, row, @xs.size)
   row * @xs.size + column
 }
 

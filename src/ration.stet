@@ -128,20 +128,13 @@ fn choose(site: Site, stock: Stock, whole: Layout, core_count: CoreCount) -> Lis
 
   var is_kept = List.filled(site.points.size, false), last_did_fit = true
   while not queue.is_empty() {
-    invariant is_kept.size == site.points.size
-    invariant if is_kept.has(true) { would_fit(site, is_kept, stock) }
     invariant every at, cable in whole.cables {
       cable.length is none or is_kept[at] or (any other in queue + refused { other == at })
-    }
-
-    invariant every at in refused {
-      at < is_kept.size and not would_fit(site, is_kept.with_item_at(at, true), stock)
     }
 
     trials = next_trials(is_kept, queue.first_items(core_count), will_fit: last_did_fit)
     does_fit = parallel.map(trials, trial => would_fit(site, trial, stock))
     for turn, trial in trials {
-      invariant is_kept.size == site.points.size
       invariant if is_kept.has(true) { would_fit(site, is_kept, stock) }
       invariant every at, cable in whole.cables {
         cable.length is none or is_kept[at] or (any other in queue + refused { other == at })

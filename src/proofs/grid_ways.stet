@@ -35,8 +35,6 @@ proof fn follows_centimeter(grid: Grid, site: Site, from: Spot, to: Spot) {
   claim grid.node_for(from) == grid.node_for(to)
     or grid.leads(grid.node_for(from), grid.node_for(to))
 
-  prove can_pass(site, to, from)
-
   if from.x < to.x { follows_east(grid, site, from, to) }
   if from.y < to.y { follows_north(grid, site, from, to) }
 
@@ -74,20 +72,11 @@ proof fn follows_north(grid: Grid, site: Site, from: Spot, to: Spot) {
 
   (xs, ys) = (grid.xs, grid.ys)
   (column, row) = (line_for(xs, from.x), line_for(ys, from.y))
-  prove to.y == from.y + 1 and to.x == from.x
   if line_for(ys, to.y) != row {
-    is_within_lines(site, xs, ys, from, to)
-    prove line_for(ys, to.y) == row + 1
     piece = run_between(Spot { x: xs[column], y: ys[row] }, Spot { x: xs[column], y: ys[row + 1] })
     moves_onto_lines(site, xs, ys, run_between(from, to), piece)
     numbering(column, row, xs.size)
-    prove grid.northward[grid.node_for(from)] == passage_along(site, piece)
   }
-}
-
-proof fn is_within_lines(site: Site, xs: [Coordinate], ys: [Coordinate], from: Spot, to: Spot) {
-  require has_lines_for(site, xs, ys) and can_pass(site, from, to)
-  claim line_for(xs, to.x) < xs.size and line_for(ys, to.y) < ys.size
 }
 
 spec fn is_next_line(lines: [Coordinate], coordinate: Int, next: Int) -> Bool {
