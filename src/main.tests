@@ -440,3 +440,25 @@ test "a point that waits gives 1, and is still on the map" with scenarios {
       == "trayplan: some points can't be reached\n{run.stderr}"
   })
 }
+
+test "nothing is said to be short if no point waits" with scenarios {
+  // The gauge is out of reach, but its lines on the grid cost the others an elbow.
+  input = """
+    floor 0 0 30 30
+    panel 10 20
+    forbid 3 6 3 7 vent
+    forbid 28 23 33 26 fuel
+    point 8 8 radio
+    point 0 10 lamp
+    point 3 6 gauge
+    point 26 8 pump
+    point 17 1 heater
+    point 7 7 lathe
+    """
+  with_tool(() => {
+    expect run_command("", input).stdout.count("elbow at") > 1
+    run = run_command("", input: "{input}\nstock straight 50 1\nstock elbow 1\nstock tee 4")
+    expect run.stdout.count("elbow at") == 1 and not run.stdout.contains("Short for")
+    expect run.stderr == "trayplan: some points can't be reached\n"
+  })
+}

@@ -105,3 +105,12 @@ test "a point that needs an elbow is kept in a later round, once a tee will do" 
 test "a tee doesn't stand in for an elbow" {
   expect waiting_for("point 100 100 a\nstock straight 200 1\nstock tee 9") == ["a"]
 }
+
+test "a point that isn't kept gets a cable if the tray passes it" {
+  spots = ["5 4", "2 6", "5 1", "1 5", "0 3", "0 6", "5 3", "3 5", "6 2"]
+  points = spots.map(spot => "point {spot} {spot}\n").join("")
+  site = parse("floor 0 0 6 6\npanel 0 6\n{points}stock straight 16 1\nstock elbow 2\nstock tee 2")
+  (layout, _) = plan(site, Grid.new(site))
+  expect layout.cables.count(cable => cable.length is not none)
+    == kept_by_hand(site, site.points).size + 1
+}
