@@ -2,14 +2,15 @@
 
 Plans a short branching network of right-angled cable trays from a supply panel to a station's
 equipment. It keeps out of forbidden areas and reuses existing tray. It prints the layout, the
-straight lengths, elbows and tees needed, and each cable's length.
+straight lengths, elbows and tees needed, and each cable's length. Given your stock, it also says how
+to cut it, and which equipment must wait.
 
     stet release -o out/trayplan
     out/trayplan examples/station.txt
 
 With no file, it reads standard input. `--no-map` leaves out the map. It exits with 0 if every point
-is connected, 1 if some can't be reached (the rest are still planned), 2 for bad input, and 3 if
-output was lost.
+is connected, 1 if some can't be reached or wait for stock (the rest are still planned), 2 for bad input,
+and 3 if output was lost.
 
 ## The plan
 
@@ -23,6 +24,8 @@ to the east and y to the north. A line that begins with `#` is a comment.
 | `point X Y NAME` | A piece of equipment, with a name of its own. |
 | `forbid X1 Y1 X2 Y2 NAME` | A rectangle that new tray mustn't touch. It may have no width, as for an inside wall. |
 | `tray X1 Y1 X2 Y2` | A straight run of existing tray. |
+| `stock straight LENGTH COUNT` | Straight pieces that you have. LENGTH is 1 to 1000000, and COUNT is 0 to 1000000. |
+| `stock elbow COUNT`, `stock tee COUNT` | Fittings that you have. |
 
 Tray is treated as its center line, so draw forbidden areas with the clearance that you need. Lengths
 go to the centers of fittings, and cables have no allowance for drops or slack.
@@ -85,6 +88,63 @@ Cables
   cable in all         1,100 cm
 ```
 
+## Stock
+
+Stock lines add up. With any of them, you have nothing that isn't listed, and no part stands in for
+another. A layout fits if its new tray in all, its elbows and its tees are each within the stock.
+
+If the layout of all the points doesn't fit, earlier `point` lines matter more. The planner goes through
+the reachable points in order, and keeps one if the layout of it and those already kept fits. It goes
+through the rest again until a round keeps none. Any other point that the tray then joins to the panel
+gets its cable too. It tries just one layout for each choice of points, so **another layout might connect
+more.**
+
+Straights are cut longest first. While what remains of one is longer than every piece, the longest piece
+is used whole. The rest comes from the shortest piece that's long enough, and its offcut goes back on
+hand. Cutting loses nothing. Each joint within a straight needs a splice, and splices never run out.
+
+```sh
+out/trayplan <<PLAN | sed -n '/^Cutting list/,$p'
+floor 0 0 400 300
+panel 0 0
+point 100 100 radio
+point 300 0 heater
+point 400 300 lathe
+stock straight 150 3
+stock tee 1
+PLAN
+```
+```text
+Cutting list
+  (100, 0) to (300, 0): 1 x 150 + 50 from 150
+  (0, 0) to (100, 0): 1 x 100
+  (100, 0) to (100, 100): 100 from 150
+  splices: 1
+
+Stock left
+  straight, 50 cm      1
+  elbow                0
+  tee                  0
+  tray in all      50 cm
+
+Short for the whole plan
+  tray   350 cm
+  elbow       1
+
+NOT CONNECTED
+  lathe at (400, 300): not enough stock
+```
+
+`Short for the whole plan` is how far the layout of all the points exceeds the stock that you listed.
+
+With too little stock, each point that's tried takes a layout of its own. These times are for four cores,
+and one core takes two or three times as long. More forbidden areas take longer.
+
+| Points | On an open floor | Among 40 forbidden areas and 20 trays |
+|-|-|-|
+| 50 | under half a second | 1 to 3 seconds |
+| 200 | 5 to 40 seconds | 20 to 90 seconds |
+
 ## How it plans
 
 It draws a grid through the important coordinates, and grows a network from the panel by joining the
@@ -98,8 +158,9 @@ to those: 200 points among 200 areas take about 7 seconds, and 500 among 500 abo
 
 ## What's proved, and what's tested
 
-**Proved,** of every layout that the planner returns. The claims are on `plan` in src/planner.stet,
-on `Network` in src/network.stet and in src/improve.stet, and src/rules.stet defines their terms.
+**Proved,** of every layout that the planner returns. The claims are in src/planner.stet,
+src/network.stet, src/improve.stet, src/ration.stet and src/cutting.stet, and src/rules.stet defines
+most of their terms.
 - The parts and the cables come from one network, which is a tree with the panel at its root. Its
   pieces run east to west or north to south, and meet only at their ends, so each point on it has
   exactly one route to the panel. Existing tray that isn't in the network may still form loops.
@@ -113,6 +174,11 @@ on `Network` in src/network.stet and in src/improve.stet, and src/rules.stet def
   whole centimeters, on the grid or off it. That replacements keep those points is checked, as below.
 - A replacement is accepted only if it uses less new tray. Otherwise the network stays as it was. The
   saving is the difference between the first network's new tray and the last one's.
+- Stock changes the layout only if the layout of all the points doesn't fit. Then the layout of the kept
+  points fits, if there are any, and a reachable point goes without a cable only if the layout of it and
+  the kept points doesn't.
+- Each straight is cut once, from pieces that add up to it. No piece is used twice, and the pieces left
+  are just the unused pieces and offcuts. The tray, elbows and tees used and left add up to the stock.
 
 The proofs start once the plan has been read, and stop before anything is printed. They don't show
 that the planner always finishes, or never panics.
@@ -121,6 +187,8 @@ that the planner always finishes, or never panics.
 - A replacement never drops a point. So that each reachable point gets a cable in the end rests on
   this check as well as on the proof.
 - No new tray touches a forbidden area. The proof of that doesn't rely on this check.
+- Giving cables to points that weren't kept changes no new tray and no fitting. So that no answer uses
+  more than the stock rests on this check as well as on the proof.
 
 **Only tested**
 - The elbows and tees are those that the layout needs, and the straight lengths end at them.
@@ -128,14 +196,20 @@ that the planner always finishes, or never panics.
 - Replacements are found. With one or two points, no layout needs less new tray. With more, no one
   straight length could be swapped for less.
 - No route between a branch's two ends takes the same new tray and makes fewer bends, when it's chosen.
-- The printed runs, fittings, parts list, cables and totals agree with each other and with the plan.
+- Earlier points are kept first, on any number of cores, and each other point that the tray joins to the
+  panel gets a cable.
+- The order of cutting, the choice of each piece, and the number of splices.
+- The printed runs, fittings, parts list, cables, cutting list, stock left and totals agree with each
+  other and with the plan.
 - Each character of the map shows the tray in the lists, or what the plan has there.
 - A plan is read as it was written, however its lines end.
-- The mistakes that a plan is refused for, the reason that a point isn't connected, the exit codes and
-  the map's scale. These have only examples.
+- The mistakes that a plan is refused for, the reason that a point isn't connected, what's short for the
+  whole plan, the exit codes and the map's scale. These have only examples.
 
 | Test | What it checks | On which sites |
 |-|-|-|
 | src/model.tests, a centimeter at a time | The layout, its bends, and how short it is | Random ones 14 cm across, on both sides of 0 and at the limits |
-| test/audit.stet | The printed report, but not how short the layout is | Random ones up to thousands of kilometers across, and by the built program, two with 200 points |
+| test/audit.stet | The printed report, but not how short the layout is | Random ones up to thousands of kilometers across, and by the built program, two with 200 points and one with 50 and too little stock |
+| src/ration.tests, a point at a time | Which points get a cable | Random ones 14 cm across, with about the stock that they need |
+| src/cutting.tests, a piece at a time | The cutting list | Random straights and stock |
 | src/drawing.tests | The map | Both kinds of random ones |
