@@ -198,6 +198,8 @@ that the planner always finishes, or never panics.
 - No route between a branch's two ends takes the same new tray and makes fewer bends, when it's chosen.
 - Earlier points are kept first, on any number of cores, and each other point that the tray joins to the
   panel gets a cable.
+- The layout that's tried for some points is just what a plan with only their lines gets, and the kept
+  points' layout is the one that's used.
 - The order of cutting, the choice of each piece, and the number of splices.
 - The printed runs, fittings, parts list, cables, cutting list, stock left and totals agree with each
   other and with the plan.
