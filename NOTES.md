@@ -2,9 +2,12 @@
 
 ## Open questions about the spec
 
-- **Does "the layout of all the points" include those that can't be reached?** Taken as yes, so it's
-  just what the plan gives without its stock lines. Such a point needs no tray, but it adds lines to
-  the grid, which can change how a tie falls.
+- **Does a layout fit if there's enough tray for it, but not for the saw as well?** Taken as no, since
+  its last straights couldn't be made. It fits only if the usual order of cutting and choice of pieces
+  make every straight. Otherwise points wait, even if some other way of cutting would have done.
+- **Does the tray that's `Short for the whole plan` allow for the saw?** Taken as yes. It's the length
+  that's still to be made when the rack runs out, so it includes what the saw took until then. It
+  allows nothing for sawing the tray that's yet to come, since that depends on its lengths.
 
 ## Rules that must always hold
 
@@ -16,10 +19,14 @@
 5. Each cable is counted in full, from the panel to its point.
 6. A replacement branch is accepted only if it uses less new tray, and it never drops a point.
 7. The straight lengths, elbows and tees on the list are just those that the layout needs.
-8. No answer uses more tray, elbows or tees than the stock has.
-9. Each straight's pieces add up to it, and no piece is used twice. The new tray and the tray left add
-   up to the stock.
-10. A plan with no stock line has no limit on its parts, and its report says nothing of stock.
+8. No answer uses more tray, elbows or tees than the stock has. What the saw takes counts as used.
+9. Each straight's pieces add up to it, and no piece is used twice. The new tray, the loss to the saw
+   and the tray left add up to the stock.
+10. A plan with no stock line has no limit on its parts, and its report says nothing of stock or
+    the saw.
+11. Every offcut that's used or left is as long as it will really be after sawing.
+12. A plan with no saw line loses nothing in cutting, and its report says nothing of the saw. Allowing
+    for the saw doesn't slow it.
 
 ## Other rules
 
@@ -52,6 +59,11 @@
   straight stretches, so at its ends, bends and junctions it looks like reused tray.
 - A point that wasn't kept, but that the tray joins to the panel, changes no new tray, no fitting and
   no kept point's route. The existing tray that its cable uses is listed as reused.
+- The layout of all the points includes those that can't be reached, so it's just what the plan gives
+  without its stock lines. Such a point needs no tray, but it adds lines to the grid, which can change
+  how a tie falls.
+- With no new tray there's no cutting list, and so no `lost to the saw` line.
+- A wrong or second saw line is refused even in a plan with no stock line.
 - With too little stock, the saving from replacing branches is that of the kept points' layout.
 - The limit on COUNT is for one line. Lines may add up to more.
 - If a point waits for stock, standard error says `there isn't enough stock for some points`. If
