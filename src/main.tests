@@ -462,3 +462,38 @@ test "nothing is said to be short if no point waits" with scenarios {
     expect run.stderr == "trayplan: some points can't be reached\n"
   })
 }
+
+test "a wrong or second saw line is refused with its number" with scenarios {
+  start = "floor 0 0 400 300\npanel 0 0\npoint 250 0 lamp"
+  with_tool(() => {
+    expect run_command("--no-map", input: "{start}\nsaw 1\nstock straight 300 2\nsaw 1\n")
+      == refusal("line 6: there is already a saw")
+    expect run_command("--no-map", input: "{start}\nstock straight 300 2\nsaw 0.3\n")
+      == refusal("line 5: the saw's width must be whole centimeters, from 0 to 100")
+  })
+}
+
+test "without stock, a saw line changes nothing" with scenarios {
+  input = """
+    floor 0 0 400 300
+    panel 0 0
+    point 250 0 lamp
+    saw 1
+    """
+  report = """
+    New tray
+      (0, 0) to (250, 0)  250 cm
+
+    Parts needed
+      straight, 250 cm       1
+      elbow                  0
+      tee                    0
+      new tray in all   250 cm
+
+    Cables
+      lamp at (250, 0)  250 cm
+      cable in all      250 cm
+
+    """
+  expect_report(input, report, exit_code: 0)
+}

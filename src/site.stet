@@ -2,7 +2,7 @@
 import printf
 import unicode
 import ./geometry { Coordinate, Rect, Spot, max_coordinate }
-import ./stock { Batch, ListedCount, PieceLength, Rack, Stock }
+import ./stock { Batch, ListedCount, PieceLength, Rack, SawWidth, Stock }
 
 pub data Point { name: Text, spot: Spot }
 pub data ForbiddenArea { name: Text, rect: Rect }
@@ -17,19 +17,22 @@ pub data Site {
 }
 
 pub table Mistake | message: Str {
-  unknown_word    | "expected floor, panel, point, forbid, tray or stock"
+  unknown_word    | "expected floor, panel, point, forbid, tray, stock or saw"
   bad_floor       | "expected floor X1 Y1 X2 Y2"
   bad_panel       | "expected panel X Y"
   bad_point       | "expected point X Y NAME"
   bad_forbid      | "expected forbid X1 Y1 X2 Y2 NAME"
   bad_tray        | "expected tray X1 Y1 X2 Y2"
   bad_stock       | "expected stock straight LENGTH COUNT, stock elbow COUNT or stock tee COUNT"
+  bad_saw         | "expected saw WIDTH"
   bad_number      | "coordinates must be whole centimeters, from -1000000000 to 1000000000"
   bad_length      | "a length in stock must be whole centimeters, from 1 to 1000000"
   bad_count       | "a count must be a whole number, from 0 to 1000000"
+  bad_width       | "the saw's width must be whole centimeters, from 0 to 100"
   slanted_tray    | "a tray must run east to west or north to south"
   empty_tray      | "a tray's two ends must differ"
   second_panel    | "there is already a panel"
+  second_saw      | "there is already a saw"
   repeated_name   | "another point already has this name"
 }
 
@@ -55,6 +58,7 @@ type Draft {
   straights: List<Batch> = [],
   elbows: Size = 0,
   tees: Size = 0,
+  saw: SawWidth? = none,
 }
 
 pub fn parse(text: Str) -> Site {
@@ -81,7 +85,7 @@ pub fn parse(text: Str) -> Site {
 
 fn Draft.stock(self) -> Stock? {
   if not @has_stock { return none }
-  Stock { rack: Rack.of(@straights), elbows: @elbows, tees: @tees }
+  Stock { rack: Rack.of(@straights), elbows: @elbows, tees: @tees, saw: @saw }
 }
 
 // A name or a comment takes the rest of its line, so it would swallow the next item if a line break
@@ -120,6 +124,11 @@ fn Draft.add(edit self, keyword: Str, words: [Str]) {
       @trays.push(parse_tray(words))
     }
     "stock" => @add_stock(words)
+    "saw" => {
+      if words.size != 1 { fail Mistake.bad_saw }
+      if @saw is not none { fail Mistake.second_saw }
+      @saw = parse_width(words[0])
+    }
     else => fail Mistake.unknown_word
   }
 }
@@ -143,6 +152,11 @@ fn parse_length(word: Str) -> PieceLength {
 fn parse_count(word: Str) -> ListedCount {
   number = word.to_int() else fail Mistake.bad_count
   ListedCount.of(number) else fail Mistake.bad_count
+}
+
+fn parse_width(word: Str) -> SawWidth {
+  number = word.to_int() else fail Mistake.bad_width
+  SawWidth.of(number) else fail Mistake.bad_width
 }
 
 fn parse_coordinate(word: Str) -> Coordinate {

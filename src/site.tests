@@ -49,6 +49,11 @@ test "a mistake is reported with its line" {
     ("stock straight 300 -1", :bad_count),
     ("stock elbow 1000001", :bad_count),
     ("stock tee 1,000", :bad_count),
+    ("saw", :bad_saw),
+    ("saw 1 cm", :bad_saw),
+    ("saw -1", :bad_width),
+    ("saw 101", :bad_width),
+    ("saw 0.3", :bad_width),
   ]
   for (line, mistake) in cases {
     expect parse("floor 0 0 9 9\r\npanel 0 0\n\npoint 1 1 radio\n{line}") fails ParseError.on_line(
@@ -85,6 +90,16 @@ test "a stock of nothing is still a stock" {
   expect parse("floor 0 0 9 9\npanel 0 0\n{line}").stock
     == Stock { rack: Rack.of([]), elbows: 0, tees: 0 }
 }
+
+test "a saw line goes before or after the stock" {
+  width = each(0, 1, 100)
+  lines = each("saw {width}\nstock tee 1", "stock tee 1\nsaw {width}")
+  expect parse("floor 0 0 9 9\npanel 0 0\n{lines}").stock
+    == Stock { rack: Rack.of([]), elbows: 0, tees: 1, saw: width }
+}
+
+expect parse("floor 0 0 9 9\nsaw 1\npanel 0 0") == parse("floor 0 0 9 9\npanel 0 0")
+expect parse("floor 0 0 9 9\nsaw 0\npanel 0 0\nsaw 0") fails ParseError.on_line(4, :second_saw)
 
 test "a name can't hold a control character" {
   expect parse("floor 0 0 1 1\npanel 0 0\npoint 1 1 a\u{1b}b").points[0].name == "a\u{fffd}b"

@@ -3,6 +3,7 @@
 // These limits are the owner's. The one on a count is for a single line of the plan.
 pub type PieceLength = Int where 1 <= it <= 1_000_000
 pub type ListedCount = Int where 0 <= it <= 1_000_000
+pub type SawWidth = Int where 0 <= it <= 100
 
 // Straight pieces of one length.
 pub data Batch { length: PieceLength, count: Size }
@@ -77,4 +78,9 @@ pub fn Rack.remove(edit self, at: Size, count: Size) -> Batch {
   taken
 }
 
-pub data Stock { rack: Rack, elbows: Size, tees: Size }
+pub data Stock {
+  rack: Rack,
+  elbows: Size,
+  tees: Size,
+  saw: SawWidth? = none,  // Without it, cutting loses nothing, and the report doesn't mention that.
+}
