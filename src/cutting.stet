@@ -1,6 +1,6 @@
 // Works out which of the pieces in stock each new straight length is made from.
 import ./geometry { Rect }
-import ./stock { Batch, PieceLength, Rack, pieces_of, tray_in }
+import ./stock { Batch, PieceLength, Rack, SawWidth, pieces_of, tray_in }
 
 // What's sawn from a longer piece.
 pub data SawnPiece { length: PieceLength, from: PieceLength } where length < from
@@ -15,6 +15,12 @@ pub fn Cutting.splices(self) -> Int {
   @whole.sum(batch => batch.count) + Int(@sawn is not none) - 1
 }
 
+// The saw takes its width, or all that's over if that's less.
+fn Cutting.loss(self, saw: SawWidth) -> Int {
+  piece = @sawn else return 0
+  min(saw, piece.from - piece.length)
+}
+
 spec fn Cutting.adds_up(self) -> Bool {
   tray_in(@whole) + (@sawn?.length else 0) == @straight.length()
 }
@@ -25,65 +31,85 @@ spec fn Cutting.takes(self, length: Int) -> Int {
 }
 
 // How many offcuts of a length it puts back.
-spec fn Cutting.puts_back(self, length: Int) -> Int {
-  Int(@sawn is some(piece) and piece.from - piece.length == length)
+spec fn Cutting.puts_back(self, length: Int, saw: Int) -> Int {
+  Int(length > 0 and @sawn is some(piece) and piece.length + saw + length == piece.from)
 }
 
 // How many pieces of a length are on hand after these cuttings.
-pub spec fn on_hand(length: Int, rack: Rack, cuttings: [Cutting]) -> Int {
+pub spec fn on_hand(length: Int, rack: Rack, cuttings: [Cutting], saw: Int) -> Int {
   pieces_of(length, rack.batches)
-    + cuttings.sum(cutting => cutting.puts_back(length) - cutting.takes(length))
+    + cuttings.sum(cutting => cutting.puts_back(length, saw) - cutting.takes(length))
 }
 
-pub data CuttingList { cuttings: List<Cutting>, left: Rack }
+pub data CuttingList { cuttings: List<Cutting>, left: Rack, lost: Int }
 
-// The rack has to have enough tray in all. Since cutting loses nothing, any pieces will then do.
-pub fn CuttingList.of(straights: [Rect], rack: Rack) -> CuttingList {
+// If the rack runs out, `short` has the length of tray that's still to be made.
+pub type Outcome = enough(CuttingList) | short(Int)
+
+pub fn cut_all(straights: [Rect], rack: Rack, saw: SawWidth) -> Outcome {
   // Each straight is made once, from pieces that add up to it.
-  claim is_permutation(result.cuttings.map(cutting => cutting.straight), straights)
-  claim every cutting in result.cuttings { cutting.adds_up() }
+  claim if result is :enough(list) {
+    is_permutation(list.cuttings.map(cutting => cutting.straight), straights)
+      and (every cutting in list.cuttings { cutting.adds_up() })
+  }
 
-  // No piece is used twice: each is on hand when its turn comes.
-  claim every at, cutting in result.cuttings {
-    every length: Int {
-      cutting.takes(length) <= on_hand(length, rack, result.cuttings[..at])
+  // No piece is used twice: each is on hand when its turn comes, at its length after sawing.
+  claim if result is :enough(list) {
+    every at, cutting in list.cuttings {
+      every length: Int {
+        cutting.takes(length) <= on_hand(length, rack, list.cuttings[..at], saw)
+      }
     }
   }
 
-  // Nothing is lost.
-  claim every length: Int {
-    pieces_of(length, result.left.batches) == on_hand(length, rack, result.cuttings)
+  // Nothing is lost but what the saw takes.
+  claim if result is :enough(list) {
+    every length: Int {
+      pieces_of(length, list.left.batches) == on_hand(length, rack, list.cuttings, saw)
+    }
   }
 
-  claim straights.sum(straight => straight.length()) + result.left.length == rack.length
+  claim if result is :enough(list) {
+    straights.sum(straight => straight.length()) + list.lost + list.left.length == rack.length
+  }
 
   longest_first = straights.sorted_by(straight => -straight.length())
-  var cuttings = List<Cutting>(), left = rack
+  var cuttings = List<Cutting>(), left = rack, lost = 0
   for done, straight in longest_first {
     invariant cuttings.map(cutting => cutting.straight) == longest_first[..done]
 
     invariant every length: Int {
-      pieces_of(length, left.batches) == on_hand(length, rack, cuttings)
+      pieces_of(length, left.batches) == on_hand(length, rack, cuttings, saw)
     }
 
-    invariant longest_first[..done].sum(run => run.length()) + left.length == rack.length
+    invariant longest_first[..done].sum(run => run.length()) + lost + left.length == rack.length
 
-    cuttings.push(cut(straight, edit left))
+    if straight.length() > left.length {
+      return :short(Int(longest_first[done..].sum(run => run.length()) - left.length))
+    }
+
+    cutting = cut(straight, edit left, saw)
+    lost += cutting.loss(saw)
+    cuttings.push(cutting)
   }
 
-  CuttingList { cuttings, left }
+  :enough(CuttingList { cuttings, left, lost })
 }
 
-fn cut(straight: Rect, edit rack: Rack) -> Cutting {
+// The rack has to have enough tray in all. Any pieces will then do, since only the last is sawn,
+// and the saw takes only from what's over.
+fn cut(straight: Rect, edit rack: Rack, saw: SawWidth) -> Cutting {
   claim result.straight == straight and result.adds_up()
-  claim rack.length == (old rack).length - straight.length()
+  claim rack.length == (old rack).length - straight.length() - result.loss(saw)
   claim every length: Int {
     result.takes(length) <= pieces_of(length, (old rack).batches)
   }
 
   claim every length: Int {
     pieces_of(length, rack.batches)
-      == pieces_of(length, (old rack).batches) + result.puts_back(length) - result.takes(length)
+      == pieces_of(length, (old rack).batches)
+        + result.puts_back(length, saw)
+        - result.takes(length)
   }
 
   var whole = List<Batch>(), rest = straight.length()
@@ -98,7 +124,8 @@ fn cut(straight: Rect, edit rack: Rack) -> Cutting {
     length = rack.batches[at].length
     if length > rest {
       _ = rack.remove(at, 1)
-      rack.add(Batch { length: length - rest, count: 1 })
+      offcut = length - rest - saw
+      if offcut > 0 { rack.add(Batch { length: offcut, count: 1 }) }
       return Cutting { straight, whole, sawn: SawnPiece { length: rest, from: length } }
     }
 

@@ -1,6 +1,6 @@
 // Decides which points the stock connects, and which have to wait.
 import parallel
-import ./cutting { Cutting, CuttingList }
+import ./cutting { Cutting, cut_all }
 import ./geometry { Spot }
 import ./grid { Grid }
 import ./parts { Parts }
@@ -219,7 +219,10 @@ fn Ration.of(layout: Layout, whole: Layout, stock: Stock) -> Ration {
     if cable.length is none and whole.cables[at].length is not none { waiting.push(cable.point) }
   }
 
-  list = CuttingList.of(layout.parts.straights, stock.rack)
+  :enough(list) = cut_all(layout.parts.straights, stock.rack, saw: 0) else {
+    panic("the layout doesn't fit the stock")
+  }
+
   left = Stock {
     rack: list.left,
     elbows: stock.elbows - layout.parts.count(:elbow),
