@@ -96,6 +96,20 @@ pub fn cut_all(straights: [Rect], rack: Rack, saw: SawWidth) -> Outcome {
   :enough(CuttingList { cuttings, left, lost })
 }
 
+// Returns the length that's still to be made when the rack runs out, or 0 if it doesn't. It's asked
+// of every layout that's tried, so it cuts only if the totals don't settle it.
+pub fn missing_tray(straights: [Rect], rack: Rack, saw: SawWidth) -> Int {
+  claim result == match cut_all(straights, rack, saw) {
+    :enough(_) => 0
+    :short(length) => length
+  }
+
+  spare = rack.length - straights.sum(straight => straight.length())
+  if spare >= i128(saw) * straights.size { return 0 }
+  if saw == 0 { return Int(-spare) }
+  if cut_all(straights, rack, saw) is :short(length) { length } else { 0 }
+}
+
 // The rack has to have enough tray in all. Any pieces will then do, since only the last is sawn,
 // and the saw takes only from what's over.
 fn cut(straight: Rect, edit rack: Rack, saw: SawWidth) -> Cutting {

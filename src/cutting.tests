@@ -52,6 +52,7 @@ test "straights are cut as they would be by hand, a piece at a time" (seed: u64)
   (straights, batches) = random_job(seed, percent: each(70, 100))
   outcome = cut_all(straights, Rack.of(batches), saw)
   missing = missing_by_hand(straights, batches, saw)
+  expect missing_tray(straights, Rack.of(batches), saw) == missing
   if missing > 0 {
     expect outcome is :short(length) and length == missing
     return

@@ -28,6 +28,9 @@ import ./site { Site }
 //   stock tee COUNT
 // You then get a cutting list. If there's too little, earlier points come first and the
 // rest wait, though another layout might connect more.
+//
+// To allow for what each cut takes from the offcut, add:
+//   saw WIDTH                 from 0 to 100
 data Options {
   file: cli.FileOrDash?,  // the plan, or standard input if it's left out
   no_map: Bool,           // leave out the map, which is very wide for a large plan

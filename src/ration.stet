@@ -1,6 +1,6 @@
 // Decides which points the stock connects, and which have to wait.
 import parallel
-import ./cutting { Cutting, cut_all }
+import ./cutting { Cutting, cut_all, missing_tray }
 import ./geometry { Spot }
 import ./grid { Grid }
 import ./parts { Parts }
@@ -14,7 +14,7 @@ pub data Shortage { tray: Int = 0, elbows: Int = 0, tees: Int = 0 }
 
 fn Shortage.of(layout: Layout, stock: Stock) -> Shortage {
   Shortage {
-    tray: Int(max(layout.new_length() - stock.rack.length, 0)),
+    tray: missing_tray(layout.parts.straights, stock.rack, stock.saw_width()),
     elbows: max(layout.parts.count(:elbow) - stock.elbows, 0),
     tees: max(layout.parts.count(:tee) - stock.tees, 0),
   }
@@ -28,6 +28,7 @@ fn fits(layout: Layout, stock: Stock) -> Bool {
 
 spec fn is_within(parts: Parts, stock: Stock) -> Bool {
   parts.straights.sum(straight => straight.length()) <= tray_in(stock.rack.batches)
+    and cut_all(parts.straights, stock.rack, stock.saw_width()) is :enough(_)
     and parts.fittings.count(fitting => fitting.kind == :elbow) <= stock.elbows
     and parts.fittings.count(fitting => fitting.kind == :tee) <= stock.tees
 }
@@ -35,6 +36,7 @@ spec fn is_within(parts: Parts, stock: Stock) -> Bool {
 // What becomes of the stock.
 pub data Ration {
   cuttings: List<Cutting>,
+  lost: Int,  // What the saw takes.
   left: Stock,
   waiting: List<Point>,  // Those that tray could reach, but that have no cable.
   shortage: Shortage,    // For the layout of all the points.
@@ -42,7 +44,9 @@ pub data Ration {
 
 spec fn accounts_for(ration: Ration, parts: Parts, stock: Stock) -> Bool {
   is_permutation(ration.cuttings.map(cutting => cutting.straight), parts.straights)
-    and parts.straights.sum(straight => straight.length()) + tray_in(ration.left.rack.batches)
+    and parts.straights.sum(straight => straight.length())
+        + ration.lost
+        + tray_in(ration.left.rack.batches)
       == tray_in(stock.rack.batches)
     and parts.fittings.count(fitting => fitting.kind == :elbow) + ration.left.elbows == stock.elbows
     and parts.fittings.count(fitting => fitting.kind == :tee) + ration.left.tees == stock.tees
@@ -219,7 +223,7 @@ fn Ration.of(layout: Layout, whole: Layout, stock: Stock) -> Ration {
     if cable.length is none and whole.cables[at].length is not none { waiting.push(cable.point) }
   }
 
-  :enough(list) = cut_all(layout.parts.straights, stock.rack, saw: 0) else {
+  :enough(list) = cut_all(layout.parts.straights, stock.rack, stock.saw_width()) else {
     panic("the layout doesn't fit the stock")
   }
 
@@ -227,7 +231,14 @@ fn Ration.of(layout: Layout, whole: Layout, stock: Stock) -> Ration {
     rack: list.left,
     elbows: stock.elbows - layout.parts.count(:elbow),
     tees: stock.tees - layout.parts.count(:tee),
+    saw: stock.saw,
   }
 
-  Ration { cuttings: list.cuttings, left, waiting, shortage: Shortage.of(whole, stock) }
+  Ration {
+    cuttings: list.cuttings,
+    lost: list.lost,
+    left,
+    waiting,
+    shortage: Shortage.of(whole, stock),
+  }
 }

@@ -30,7 +30,7 @@ pub fn describe(site: Site, layout: Layout, ration: Ration? = none) -> Text {
 
 fn describe_stock(ration: Ration) -> Text {
   join([
-    section("Cutting list", cutting_rows(ration.cuttings)),
+    section("Cutting list", cutting_rows(ration)),
     section("Stock left", stock_rows(ration.left)),
     if ration.waiting.is_empty() {
       ""
@@ -80,10 +80,12 @@ fn cable_rows(cables: [Cable]) -> List<List<Text>> {
   rows
 }
 
-fn cutting_rows(cuttings: [Cutting]) -> List<List<Text>> {
+fn cutting_rows(ration: Ration) -> List<List<Text>> {
+  cuttings = ration.cuttings
   if cuttings.is_empty() { return [] }
   var rows = cuttings.map(cutting => cutting_row(cutting))
   rows.push(["splices: {cuttings.sum(cutting => cutting.splices())}"])
+  if ration.left.saw is not none { rows.push(["lost to the saw: {centimeters(ration.lost)}"]) }
   rows
 }
 

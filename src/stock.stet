@@ -84,3 +84,5 @@ pub data Stock {
   tees: Size,
   saw: SawWidth? = none,  // Without it, cutting loses nothing, and the report doesn't mention that.
 }
+
+pub fn Stock.saw_width(self) -> SawWidth { @saw else 0 }
