@@ -1,7 +1,8 @@
 import random
+import ./cutting { missing_by_hand }
 import ./model { costs_from, existing_units, open_units, random_site, units_in }
 import ./site { parse }
-import ./stock { Batch, Rack }
+import ./stock { Batch, Rack, SawWidth }
 
 // The layout that a plan gets if it has only these point lines, and no stock.
 fn layout_with(site: Site, points: [Point]) -> Layout {
@@ -21,7 +22,7 @@ fn amount_near(need: Int, edit rng: random.Rng) -> Int {
 }
 
 // Gives a site about as much stock as it needs.
-pub fn stocked(site: Site, seed: u64) -> Site {
+pub fn stocked(site: Site, seed: u64, saw: SawWidth? = none) -> Site {
   (tray, elbows, tees) = needs_of(layout_with(site, site.points))
   var rng = random.new(seed), batches = List<Batch>()
   var rest = amount_near(tray, edit rng)
@@ -36,6 +37,7 @@ pub fn stocked(site: Site, seed: u64) -> Site {
     rack: Rack.of(batches),
     elbows: amount_near(elbows, edit rng),
     tees: amount_near(tees, edit rng),
+    saw,
   }
 
   Site { ..site, stock }
@@ -43,8 +45,10 @@ pub fn stocked(site: Site, seed: u64) -> Site {
 
 fn has_enough_for(site: Site, points: [Point]) -> Bool {
   stock = site.stock else panic("the site has stock")
-  (tray, elbows, tees) = needs_of(layout_with(site, points))
+  layout = layout_with(site, points)
+  (tray, elbows, tees) = needs_of(layout)
   tray <= stock.rack.batches.sum(batch => batch.length * batch.count)
+    and missing_by_hand(layout.parts.straights, stock.rack.batches, stock.saw else 0) == 0
     and elbows <= stock.elbows
     and tees <= stock.tees
 }
@@ -67,11 +71,7 @@ fn kept_by_hand(site: Site, reachable: [Point]) -> List<Point> {
 
 type FewCores = Int where 1 <= it <= 5
 
-test "the points that get a cable are those that the ticket's rules give" (
-  seed: u64,
-  cores: FewCores,
-) {
-  site = stocked(random_site(seed, max_points: 9), seed)
+fn expect_rationed_by_hand(site: Site, cores: FewCores) {
   ways = costs_from(site.panel, open_units(site), existing_units(site))
   reachable = site.points.filter(point => ways.has(point.spot))
   expected = layout_with(site, kept_by_hand(site, reachable))
@@ -83,6 +83,27 @@ test "the points that get a cable are those that the ticket's rules give" (
   expect layout.cables.map(cable => cable.length)
     == site.points.map(point => joined.get(point.spot))
   expect ration.waiting == reachable.filter(point => not joined.has(point.spot))
+
+  stock = site.stock else panic("the site has stock")
+  straights = layout_with(site, site.points).parts.straights
+  expect ration.shortage.tray == missing_by_hand(straights, stock.rack.batches, stock.saw else 0)
+}
+
+test "the points that get a cable are those that the ticket's rules give" (
+  seed: u64,
+  cores: FewCores,
+) {
+  expect_rationed_by_hand(stocked(random_site(seed, max_points: 9), seed), cores)
+}
+
+type NarrowSaw = Int where 0 <= it <= 4
+
+test "with a saw, a point is kept only if the straights can then be cut by hand" (
+  seed: u64,
+  cores: FewCores,
+  saw: NarrowSaw,
+) {
+  expect_rationed_by_hand(stocked(random_site(seed, max_points: 9), seed, saw), cores)
 }
 
 // The names of the points that wait, for a panel at (0, 0).
@@ -100,6 +121,11 @@ test "an earlier point is kept, even if two later ones could have had its tray" 
 test "a point that needs an elbow is kept in a later round, once a tee will do" {
   points = "point 150 50 a\npoint 100 -200 b\npoint 300 0 c\npoint -400 -400 d"
   expect waiting_for("{points}\nstock straight 600 1\nstock tee 2") == ["d"]
+}
+
+test "no point waits for a loss that the saw doesn't cause" {
+  stock = each("300 1", "301 1", "100 3")
+  expect waiting_for("point 300 0 a\nstock straight {stock}\nsaw 100").is_empty()
 }
 
 test "a tee doesn't stand in for an elbow" {

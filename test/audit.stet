@@ -4,7 +4,7 @@ part audit_stock
 
 import /src/geometry { Coordinate, Rect, Spot }
 import /src/site { Site }
-import /src/stock { Stock }
+import /src/stock { SawWidth, Stock }
 
 pub type Fault =
   | unreadable

@@ -19,6 +19,11 @@ test "the report on a site of any size keeps within its stock" (seed: u64) {
   expect check(station, report_for(station)) succeeds
 }
 
+test "the report on a site of any size allows for the saw" (seed: u64, saw: SawWidth) {
+  station = stocked(model.wide_site(seed, max_points: 9), seed, saw)
+  expect check(station, report_for(station)) succeeds
+}
+
 const hut = """
   floor 0 0 100 100
   panel 0 0
@@ -57,6 +62,19 @@ test "the audit finds each kind of mistake about stock" {
     ("it is outside the floor", "not enough stock", :wrong_reason),
   ]
   station = parse(hut + "point 200 0 mast\nstock straight 50 2\nstock tee 1")
+  for (right, wrong, fault) in cases {
+    expect check(station, report_for(station).replace(right, wrong)) fails fault
+  }
+}
+
+test "the audit finds each kind of mistake about the saw" {
+  cases: List<(Str, Str, Fault)> = [
+    ("saw: 3 cm", "saw: 2 cm", :wrong_cutting),
+    ("  lost to the saw: 3 cm\n", "", :wrong_cutting),
+    ("15 from 19", "15 from 20", :not_in_stock),
+    ("straight, 14 cm", "straight, 15 cm", :wrong_stock_left),
+  ]
+  station = parse(hut + "stock straight 50 2\nstock tee 1\nsaw 1")
   for (right, wrong, fault) in cases {
     expect check(station, report_for(station).replace(right, wrong)) fails fault
   }

@@ -4,7 +4,7 @@ part of audit
 // The report's runs and fittings have been checked already.
 fn check_stock(stock: Stock, new_runs: [Rect], report: Str) {
   var on_hand = Map.of(stock.rack.batches, batch => (Int(batch.length), Int(batch.count)))
-  follow_cutting_list(rows_under("Cutting list", report), new_runs, edit on_hand)
+  lost = follow_cutting_list(rows_under("Cutting list", report), new_runs, stock.saw, edit on_hand)
 
   var rows = List<Text>()
   for entry in on_hand.entry_list().sorted_by(entry => -entry.key) {
@@ -20,14 +20,20 @@ fn check_stock(stock: Stock, new_runs: [Rect], report: Str) {
   }
 
   tray = stock.rack.batches.sum(batch => batch.length * batch.count)
-  rows.push("tray in all {(tray - new_runs.sum(run => length_of(run))).with_commas()} cm")
+  rows.push("tray in all {(tray - new_runs.sum(run => length_of(run)) - lost).with_commas()} cm")
   if rows_under("Stock left", report) != rows { fail Fault.wrong_stock_left }
 }
 
-fn follow_cutting_list(rows: [Text], new_runs: [Rect], edit on_hand: Map<Int, Int>) {
-  if new_runs.is_empty() and rows.is_empty() { return }
-  if new_runs.is_empty() or rows.size != new_runs.size + 1 { fail Fault.wrong_cutting }
-  var pieces = 0
+// Returns what the saw takes.
+fn follow_cutting_list(
+  rows: [Text],
+  new_runs: [Rect],
+  saw: SawWidth?,
+  edit on_hand: Map<Int, Int>,
+) -> Int {
+  if new_runs.is_empty() and rows.is_empty() { return 0 }
+  if new_runs.is_empty() or rows.size < new_runs.size { fail Fault.wrong_cutting }
+  var pieces = 0, lost = 0
   for at, run in new_runs.sorted_by(run => -length_of(run)) {
     [start, end] = ends_of(run)
     terms = rows[at].strip_prefix("{start} to {end}: ") else fail Fault.wrong_cutting
@@ -37,7 +43,9 @@ fn follow_cutting_list(rows: [Text], new_runs: [Rect], edit on_hand: Map<Int, In
       edit have = on_hand.get(from) else fail Fault.not_in_stock
       if count > have { fail Fault.not_in_stock }
       have -= count
-      if length < from { on_hand.increment(from - length) }
+      offcut = max(from - length - (saw else 0), 0)
+      if offcut > 0 { on_hand.increment(offcut) }
+      lost += from - length - offcut
       made += count * length
       pieces += count
     }
@@ -45,7 +53,10 @@ fn follow_cutting_list(rows: [Text], new_runs: [Rect], edit on_hand: Map<Int, In
     if made != length_of(run) { fail Fault.wrong_cutting }
   }
 
-  if rows[new_runs.size] != "splices: {pieces - new_runs.size}" { fail Fault.wrong_cutting }
+  var totals: List<Text> = ["splices: {pieces - new_runs.size}"]
+  if saw is not none { totals.push("lost to the saw: {lost.with_commas()} cm") }
+  if rows[new_runs.size..] != totals { fail Fault.wrong_cutting }
+  lost
 }
 
 // Reads "2 x 300" or "100 from 250". Returns how many pieces it takes, how much of each, and how

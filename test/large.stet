@@ -85,8 +85,17 @@ fn main() {
   )
   if not rationed.contains("splices") { panic("none of the stock was used") }
 
+  // Here it's the tray that runs out, and the saw takes enough for a comma.
+  sawn = audited_report(
+    "floor 0 0 20000 20000\nsaw 100\nstock straight 600 100\nstock elbow 99\nstock tee 99\n"
+      + equipment(corner: 0, points: 50),
+    exit_code: 1,
+  )
+  if not sawn.contains("lost to the saw: ") { panic("nothing was sawn") }
+
   // The way around the wall takes thousands of different lengths.
   var many_lengths = "stock elbow 1000000\nstock straight 1 1000000\n"
   for length in reverse 900_000..=1_000_000 { many_lengths.add("stock straight {length} 1\n") }
   _ = audited_report(many_lengths + widest, exit_code: 0)
+  _ = audited_report("saw 100\n" + many_lengths + widest, exit_code: 0)
 }
