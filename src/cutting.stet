@@ -73,6 +73,14 @@ pub fn cut_all(straights: [Rect], rack: Rack, saw: SawWidth) -> Outcome {
     straights.sum(straight => straight.length()) + list.lost + list.left.length == rack.length
   }
 
+  // The saw takes no more than its width for each straight.
+  claim if result is :enough(list) { 0 <= list.lost <= saw * straights.size }
+
+  // So the rack runs out only if it has less than that to spare, and only the saw adds to what's
+  // missing.
+  spec excess = straights.sum(straight => straight.length()) - rack.length
+  claim if result is :short(length) { max(excess, 1) <= length <= excess + saw * straights.size }
+
   longest_first = straights.sorted_by(straight => -straight.length())
   var cuttings = List<Cutting>(), left = rack, lost = 0
   for done, straight in longest_first {
@@ -83,6 +91,7 @@ pub fn cut_all(straights: [Rect], rack: Rack, saw: SawWidth) -> Outcome {
     }
 
     invariant longest_first[..done].sum(run => run.length()) + lost + left.length == rack.length
+    invariant 0 <= lost <= saw * done
 
     if straight.length() > left.length {
       return :short(Int(longest_first[done..].sum(run => run.length()) - left.length))
@@ -99,10 +108,16 @@ pub fn cut_all(straights: [Rect], rack: Rack, saw: SawWidth) -> Outcome {
 // Returns the length that's still to be made when the rack runs out, or 0 if it doesn't. It's asked
 // of every layout that's tried, so it cuts only if the totals don't settle it.
 pub fn missing_tray(straights: [Rect], rack: Rack, saw: SawWidth) -> Int {
-  claim result == match cut_all(straights, rack, saw) {
-    :enough(_) => 0
-    :short(length) => length
+  claim if cut_all(straights, rack, saw) returns outcome {
+    result == match outcome {
+      :enough(_) => 0
+      :short(length) => length
+    }
   }
+
+  // The saw adds at most its width for each straight, so with no saw the totals alone decide.
+  spec excess = straights.sum(straight => straight.length()) - rack.length
+  claim max(excess, 0) <= result <= max(excess + saw * straights.size, 0)
 
   spare = rack.length - straights.sum(straight => straight.length())
   if spare >= i128(saw) * straights.size { return 0 }

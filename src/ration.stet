@@ -1,13 +1,13 @@
 // Decides which points the stock connects, and which have to wait.
 import parallel
-import ./cutting { Cutting, cut_all, missing_tray }
+import ./cutting { Cutting, cut_all, missing_tray, on_hand }
 import ./geometry { Spot }
 import ./grid { Grid }
 import ./parts { Parts }
 import ./planner { Layout }
 import ./rules { can_pass, is_way }
 import ./site { Point, Site }
-import ./stock { Stock, tray_in }
+import ./stock { Stock, pieces_of, tray_in }
 
 // How far a layout exceeds the stock. Each is 0 if there's enough.
 pub data Shortage { tray: Int = 0, elbows: Int = 0, tees: Int = 0 }
@@ -28,7 +28,7 @@ fn fits(layout: Layout, stock: Stock) -> Bool {
 
 spec fn is_within(parts: Parts, stock: Stock) -> Bool {
   parts.straights.sum(straight => straight.length()) <= tray_in(stock.rack.batches)
-    and cut_all(parts.straights, stock.rack, stock.saw_width()) is :enough(_)
+    and missing_tray(parts.straights, stock.rack, stock.saw else 0) == 0
     and parts.fittings.count(fitting => fitting.kind == :elbow) <= stock.elbows
     and parts.fittings.count(fitting => fitting.kind == :tee) <= stock.tees
 }
@@ -44,6 +44,10 @@ pub data Ration {
 
 spec fn accounts_for(ration: Ration, parts: Parts, stock: Stock) -> Bool {
   is_permutation(ration.cuttings.map(cutting => cutting.straight), parts.straights)
+    and (every length: Int {
+      pieces_of(length, ration.left.rack.batches)
+        == on_hand(length, stock.rack, ration.cuttings, stock.saw else 0)
+    })
     and parts.straights.sum(straight => straight.length())
         + ration.lost
         + tray_in(ration.left.rack.batches)
@@ -80,7 +84,8 @@ pub fn plan(site: Site, grid: Grid, core_count: CoreCount = 1) -> (Layout, Ratio
     }
   }
 
-  // The cutting list is for that layout and that stock, and the parts used and left add up to it.
+  // The cutting list is for that layout and that stock, and the parts used, lost and left add up to
+  // it.
   claim if site.stock is some(stock) and result.1 is some(ration) {
     accounts_for(ration, result.0.parts, stock)
   }
@@ -216,7 +221,7 @@ fn layout_of(site: Site, is_kept: [Bool]) -> Layout {
 }
 
 fn Ration.of(layout: Layout, whole: Layout, stock: Stock) -> Ration {
-  claim accounts_for(result, layout.parts, stock)
+  claim is_within(layout.parts, stock) and accounts_for(result, layout.parts, stock)
 
   var waiting = List<Point>()
   for at, cable in layout.cables {
