@@ -143,6 +143,7 @@ fn cut(straight: Rect, edit rack: Rack, saw: SawWidth) -> Cutting {
 
   var whole = List<Batch>(), rest = straight.length()
   while rest > 0 {
+    // The whole pieces so far and the rest make up the straight.
     invariant rest >= 0 and tray_in(whole) + rest == straight.length()
     invariant every size: Int {
       pieces_of(size, rack.batches) + pieces_of(size, whole) == pieces_of(size, (old rack).batches)

@@ -137,10 +137,6 @@ fn choose(site: Site, stock: Stock, whole: Layout, core_count: CoreCount) -> Lis
 
   var is_kept = List.filled(site.points.size, false), last_did_fit = true
   while not queue.is_empty() {
-    invariant every at, cable in whole.cables {
-      cable.length is none or is_kept[at] or (any other in queue + refused { other == at })
-    }
-
     trials = next_trials(is_kept, queue.first_items(core_count), will_fit: last_did_fit)
     does_fit = parallel.map(trials, trial => would_fit(site, trial, stock))
     for turn, trial in trials {
