@@ -805,6 +805,15 @@ test "a point waits if the saw leaves too little for it" with scenarios {
   expect_report(input, report, exit_code: 1)
 }
 
+test "a large loss to the saw has commas" with scenarios {
+  // The way to the lamp has ten gaps, and each takes half a piece.
+  trays = List.filled_by(10, at => "tray {at * 200} 0 {at * 200 + 100} 0\n").join("")
+  input = "floor 0 0 2000 9\npanel 0 0\npoint 2000 0 lamp\n{trays}stock straight 200 10\nsaw 100"
+  with_tool(() => {
+    expect run_command("--no-map", input).stdout.contains("\n  lost to the saw: 1,000 cm\n")
+  })
+}
+
 test "a saw of no width adds just its line, and with no new tray there's no line" with scenarios {
   with_tool(() => {
     plain = run_command("", input: "{hut}\nstock straight 300 2").stdout

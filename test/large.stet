@@ -85,7 +85,7 @@ fn main() {
   )
   if not rationed.contains("splices") { panic("none of the stock was used") }
 
-  // Here it's the tray that runs out, and the saw takes enough for a comma.
+  // Here it's the tray that runs out, with the widest saw.
   sawn = audited_report(
     "floor 0 0 20000 20000\nsaw 100\nstock straight 600 100\nstock elbow 99\nstock tee 99\n"
       + equipment(corner: 0, points: 50),
