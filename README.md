@@ -26,6 +26,7 @@ to the east and y to the north. A line that begins with `#` is a comment.
 | `tray X1 Y1 X2 Y2` | A straight run of existing tray. |
 | `stock straight LENGTH COUNT` | Straight pieces that you have. LENGTH is 1 to 1000000, and COUNT is 0 to 1000000. |
 | `stock elbow COUNT`, `stock tee COUNT` | Fittings that you have. |
+| `saw WIDTH` | What each cut takes from the offcut, from 0 to 100. Give at most one. Without stock, it changes nothing. |
 
 Tray is treated as its center line, so draw forbidden areas with the clearance that you need. Lengths
 go to the centers of fittings, and cables have no allowance for drops or slack.
@@ -91,7 +92,8 @@ Cables
 ## Stock
 
 Stock lines add up. With any of them, you have nothing that isn't listed, and no part stands in for
-another. A layout fits if its new tray in all, its elbows and its tees are each within the stock.
+another. A layout fits if its new tray in all, its elbows and its tees are each within the stock, and
+the saw leaves enough to make every straight.
 
 If the layout of all the points doesn't fit, earlier `point` lines matter more. The planner goes through
 the reachable points in order, and keeps one if the layout of it and those already kept fits. It goes
@@ -101,7 +103,8 @@ more.**
 
 Straights are cut longest first. While what remains of one is longer than every piece, the longest piece
 is used whole. The rest comes from the shortest piece that's long enough, and its offcut goes back on
-hand. Cutting loses nothing. Each joint within a straight needs a splice, and splices never run out.
+hand. Without a saw line, cutting loses nothing. Each joint within a straight needs a splice, and splices
+never run out.
 
 ```sh
 out/trayplan <<PLAN | sed -n '/^Cutting list/,$p'
@@ -145,6 +148,46 @@ and one core takes two or three times as long. More forbidden areas take longer.
 | 50 | under half a second | 1 to 3 seconds |
 | 200 | 5 to 40 seconds | 20 to 90 seconds |
 
+### The saw
+
+With `saw WIDTH`, each offcut is WIDTH shorter. If no more than WIDTH would be over, the saw takes just
+that, and there's no offcut. A piece that's used whole loses nothing. The loss, the new tray and the tray
+left add up to the stock.
+
+```sh
+out/trayplan <<PLAN | sed -n '/^Cutting list/,$p'
+floor 0 0 400 300
+panel 0 0
+point 200 0 heater
+point 200 100 radio
+stock straight 300 1
+stock elbow 1
+saw 1
+PLAN
+```
+```text
+Cutting list
+  (0, 0) to (200, 0): 200 from 300
+  splices: 0
+  lost to the saw: 1 cm
+
+Stock left
+  straight, 99 cm      1
+  elbow                1
+  tee                  0
+  tray in all      99 cm
+
+Short for the whole plan
+  tray  1 cm
+
+NOT CONNECTED
+  radio at (200, 100): not enough stock
+```
+
+The radio waits, since it needs 100 cm and the offcut is 99. Only the order of cutting above is tried, so
+another might lose less. The tray that's short is what's still to be made when the rack runs out, so
+**allow extra for sawing the tray that you order.**
+
 ## How it plans
 
 It draws a grid through the important coordinates, and grows a network from the panel by joining the
@@ -178,7 +221,10 @@ most of their terms.
   points fits, if there are any, and a reachable point goes without a cable only if the layout of it and
   the kept points doesn't.
 - Each straight is cut once, from pieces that add up to it. No piece is used twice, and the pieces left
-  are just the unused pieces and offcuts. The tray, elbows and tees used and left add up to the stock.
+  are just the unused pieces and offcuts. Each offcut that's used or left is shorter by the saw's width.
+  The tray, elbows and tees that are used, lost to the saw and left add up to the stock.
+- The saw takes at most its width for each straight, so a layout with that much tray to spare is never
+  short of tray. With no saw, the totals alone decide whether a layout fits.
 
 The proofs start once the plan has been read, and stop before anything is printed. They don't show
 that the planner always finishes, or never panics.
@@ -187,8 +233,9 @@ that the planner always finishes, or never panics.
 - A replacement never drops a point. So that each reachable point gets a cable in the end rests on
   this check as well as on the proof.
 - No new tray touches a forbidden area. The proof of that doesn't rely on this check.
-- Giving cables to points that weren't kept changes no new tray and no fitting. So that no answer uses
-  more than the stock rests on this check as well as on the proof.
+- Giving cables to points that weren't kept changes no new tray and no fitting, and the rack doesn't run
+  out in the final cutting list. So that no answer uses more than the stock rests on these checks as well
+  as on the proof.
 
 **Only tested**
 - The elbows and tees are those that the layout needs, and the straight lengths end at them.
@@ -200,18 +247,19 @@ that the planner always finishes, or never panics.
   panel gets a cable.
 - The layout that's tried for some points is just what a plan with only their lines gets, and the kept
   points' layout is the one that's used.
-- The order of cutting, the choice of each piece, and the number of splices.
-- The printed runs, fittings, parts list, cables, cutting list, stock left and totals agree with each
-  other and with the plan.
+- The order of cutting, the choice of each piece, and the number of splices. So is whether the rack runs
+  out, and by how much, when there's less to spare than the saw might take.
+- The printed runs, fittings, parts list, cables, cutting list, loss to the saw, stock left and totals
+  agree with each other and with the plan.
 - Each character of the map shows the tray in the lists, or what the plan has there.
 - A plan is read as it was written, however its lines end.
-- The mistakes that a plan is refused for, the reason that a point isn't connected, what's short for the
-  whole plan, the exit codes and the map's scale. These have only examples.
+- The mistakes that a plan is refused for, the reason that a point isn't connected, the printed list of
+  what's short, the exit codes and the map's scale. These have only examples.
 
 | Test | What it checks | On which sites |
 |-|-|-|
 | src/model.tests, a centimeter at a time | The layout, its bends, and how short it is | Random ones 14 cm across, on both sides of 0 and at the limits |
-| test/audit.stet | The printed report, but not how short the layout is | Random ones up to thousands of kilometers across, and by the built program, two with 200 points and one with 50 and too little stock |
-| src/ration.tests, a point at a time | Which points get a cable | Random ones 14 cm across, with about the stock that they need |
-| src/cutting.tests, a piece at a time | The cutting list | Random straights and stock |
+| test/audit.stet | The printed report, but not how short the layout is | Random ones up to thousands of kilometers across, and by the built program, two with 200 points and two with 50 and too little stock, one of them with a saw |
+| src/ration.tests, a point at a time | Which points get a cable | Random ones 14 cm across, with about the stock that they need, with and without a saw |
+| src/cutting.tests, a piece at a time | The cutting list, and what's missing if the rack runs out | Random straights and stock, with saws of four widths |
 | src/drawing.tests | The map | Both kinds of random ones |
