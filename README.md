@@ -204,42 +204,44 @@ to those: 200 points among 200 areas take about 7 seconds, and 500 among 500 abo
 **Proved,** of every layout that the planner returns. The claims are in src/planner.stet,
 src/network.stet, src/improve.stet, src/ration.stet and src/cutting.stet, and src/rules.stet defines
 most of their terms.
-- The parts and the cables come from one network, which is a tree with the panel at its root. Its
-  pieces run east to west or north to south, and meet only at their ends, so each point on it has
-  exactly one route to the panel. Existing tray that isn't in the network may still form loops.
+- Each connected point has exactly one route to the panel. The tray and the cables come from one network
+  of right-angled runs, with no loops. Existing tray that isn't in the network may still form loops.
 - The lists of new and reused tray give just that network, with each centimeter once, and the straight
   lengths add up to its new tray.
 - Just the points on the network get a cable, and each cable is as long as its whole route, shared tray
   included. The other points are listed without one.
 - New tray stays on the floor, touches no forbidden area, and isn't laid where there's tray already.
   Tray that's listed as reused exists.
-- The network that's first grown has every point that tray could reach, by any right-angled way in
-  whole centimeters, on the grid or off it. That replacements keep those points is checked, as below.
+- Before any branch is replaced, the network has every point that tray could reach, by any right-angled
+  way in whole centimeters.
 - A replacement is accepted only if it uses less new tray. Otherwise the network stays as it was. The
   saving is the difference between the first network's new tray and the last one's.
 - Stock changes the layout only if the layout of all the points doesn't fit. Then the layout of the kept
   points fits, if there are any, and a reachable point goes without a cable only if the layout of it and
   the kept points doesn't.
-- Each straight is cut once, from pieces that add up to it. No piece is used twice, and the pieces left
-  are just the unused pieces and offcuts. Each offcut that's used or left is shorter by the saw's width.
-  The tray, elbows and tees that are used, lost to the saw and left add up to the stock.
-- The saw takes at most its width for each straight, so a layout with that much tray to spare is never
-  short of tray. With no saw, the totals alone decide whether a layout fits.
+- Each straight is made once, from pieces that add up to it. No piece is used twice, and the pieces left
+  are just the unused pieces and offcuts. Each offcut has its true length after sawing.
+- The new tray, the loss to the saw and the tray left add up to the stock. So do the elbows and tees that
+  are listed and left. That the list has the right elbows and tees is only tested.
+- The saw takes at most its width for each straight. So the rack never runs out if you have the new tray's
+  length, plus one saw's width for each straight. With no saw, the totals alone decide whether a layout fits.
 
-The proofs start once the plan has been read, and stop before anything is printed. They don't show
-that the planner always finishes, or never panics.
+The proofs start once the plan has been read, and stop before anything is printed. They don't show that
+the planner always finishes, or never crashes. Nor do they show that it uses the least tray, fittings or
+cable, so a point that waits for stock might be connected by another layout, or another way of cutting.
 
-**Checked on every run,** which stops before printing anything if one fails
-- A replacement never drops a point. So that each reachable point gets a cable in the end rests on
-  this check as well as on the proof.
-- No new tray touches a forbidden area. The proof of that doesn't rely on this check.
+**Checked on every run.** If a check fails, the planner stops and prints no layout.
+- A replacement never drops a point. The promise that a reachable point gets a cable, if the stock allows,
+  needs this check as well as the proofs.
 - Giving cables to points that weren't kept changes no new tray and no fitting, and the rack doesn't run
-  out in the final cutting list. So that no answer uses more than the stock rests on these checks as well
-  as on the proof.
+  out in the final cutting list. The promise that no answer uses more than the stock needs these checks
+  as well as the proofs.
+- No new tray touches a forbidden area. That's also proved without this check.
 
 **Only tested**
 - The elbows and tees are those that the layout needs, and the straight lengths end at them.
-- The network has no dead end, and no tray offers a cable a shorter route.
+- The network has no dead end, and each cable takes the shortest way through the new and existing tray.
+  Another layout with the same parts may need far less cable.
 - Replacements are found. With one or two points, no layout needs less new tray. With more, no one
   straight length could be swapped for less.
 - No route between a branch's two ends takes the same new tray and makes fewer bends, when it's chosen.
@@ -247,8 +249,9 @@ that the planner always finishes, or never panics.
   panel gets a cable.
 - The layout that's tried for some points is just what a plan with only their lines gets, and the kept
   points' layout is the one that's used.
-- The order of cutting, the choice of each piece, and the number of splices. So is whether the rack runs
-  out, and by how much, when there's less to spare than the saw might take.
+- Straights are cut in the order given above, from the pieces given there, and their splices are counted.
+- Whether the rack runs out when there's less to spare than the saw might take, and exactly how much the
+  saw adds to a shortage.
 - The printed runs, fittings, parts list, cables, cutting list, loss to the saw, stock left and totals
   agree with each other and with the plan.
 - Each character of the map shows the tray in the lists, or what the plan has there.
