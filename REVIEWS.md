@@ -79,3 +79,76 @@ Each of these was seen, and follows from README.md or NOTES.md.
   floor two billion cm across, 2,500 points in rows, a mesh of trays, and a corridor of rooms.
 - A byte-order mark, and names with keywords, wide letters and control characters. A link, a pipe, a
   folder, empty input, a full disk, the same plan twice, and the report fed back in.
+
+## 2027-01-08, second review, of cbfe817
+
+One new bug. The code hasn't changed, so the two above are still open. Again, `;` stands for a new line.
+
+### Bug
+
+**3. It asks for a tee at an existing corner, where as much tray would need no fitting.** So a point can
+wait for a part that it doesn't need.
+
+    floor 0 0 400 400
+    panel 0 0
+    tray 0 0 300 0
+    tray 300 0 300 200
+    tray 0 0 0 300
+    tray 0 300 200 300
+    tray 200 300 200 400
+    point 300 300 lamp
+    stock straight 100 1
+
+The right answer is `(300, 200) to (300, 300)`, which goes straight on from the open end of a tray. It
+takes the one piece and no fitting, and the cable is 600 cm. The program says **`not enough stock`**, is
+short of one tee, and exits with 1. Without the stock line it lays `(200, 300) to (300, 300)` and a
+`tee at (200, 300)`, for the same tray and cable.
+
+NOTES.md prefers fewer bends among routes with the same new tray, and "a bend is a new elbow or junction,
+even at the route's ends". It adds that "the corners of existing tray don't count", but this tee is a new
+junction, and it's on the list of parts. There's one branch, so the caveat on choosing branches one at a
+time doesn't apply.
+
+It can also make a detour to reach such a corner. `floor 0 0 400 400; panel 0 200; point 200 0 a;
+tray 0 300 200 300; tray 0 300 0 400` gets an elbow, a tee and 600 cm of cable. The same 400 cm of tray by
+way of (0, 0) needs one elbow and 400 cm of cable, and that's the answer without the last line. Of 20,000
+random plans with one point and up to five trays, 30 had a bend too many.
+
+### More on bug 2
+
+It needs neither forbidden areas nor a lack of elbows, and a release is as slow. With too few tees, these
+200 points on an open floor took 48 to 50 s from `stet release` on four cores. README.md says 5 to 40.
+
+```python
+import random
+r = random.Random(1).randint
+print("floor 0 0 10000 10000\npanel 0 0\nstock straight 300 999\nstock elbow 999\nstock tee 77")
+for i in range(200): print("point", r(0, 10000), r(0, 10000), f"p{i}")
+```
+
+### For the owner to decide
+
+- **A four-way junction is one bend, but takes two tees.** `floor 0 0 600 600; panel 300 100;
+  point 100 500 a; tray 300 500 400 500; tray 300 500 300 600` gets two tees, to meet tray that no cable
+  uses. One elbow at (100, 100) would do, with the same tray and cable.
+- **No splice is counted where new tray goes straight on from existing tray.** `floor 0 0 400 100;
+  panel 0 0; tray 0 0 100 0; point 400 0 a; stock straight 300 1` lists no fitting and `splices: 0`, so
+  nothing on the list makes that joint.
+- **A stray number moves a point with no warning.** `point 1 200 300 lamp`, with a space in 1 200, is
+  `300 lamp` at (1, 200).
+- **Listing more existing tray can cost more new tray.** `floor 0 0 400 400; panel 200 250;
+  point 150 250 a; point 250 100 b; point 50 150 c` gets 400 cm, and 450 cm with `tray 400 350 400 150`.
+  That happened to 29 of 8,000 small plans. README.md doesn't promise the least tray.
+
+### Tried, with nothing found
+
+- 3,000 random plans with 10 to 45 points among walls, areas and trays. The map's symbols, labels and
+  names match the plan and the lists at the grid's crossings. Each cable takes the shortest way, and no
+  straight is needless or could be swapped for less. Shuffling the lines that aren't points changes no
+  layout, and with too little stock one core gives the same report as four.
+- One more piece in stock made no point wait, on 8,000 small plans with a saw.
+- Times for 50 and 200 points in clusters, along walls, on a diagonal, and among combs and rings of tray,
+  and for four kinds of site when short of tray, tees or everything. One point among 2,000 forbidden areas
+  takes 3 s and 1.1 GB.
+- Numbers such as `+5`, `1_0` and `0x10`, names that reverse the text's direction, UTF-16 and Latin-1,
+  line numbers with mixed line ends, odd file names and options, and closed input and output.
