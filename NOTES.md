@@ -2,12 +2,7 @@
 
 ## Open questions about the spec
 
-- **Does a layout fit if there's enough tray for it, but not for the saw as well?** Taken as no, since
-  its last straights couldn't be made. It fits only if the usual order of cutting and choice of pieces
-  make every straight. Otherwise points wait, even if some other way of cutting would have done.
-- **Does the tray that's `Short for the whole plan` allow for the saw?** Taken as yes. It's the length
-  that's still to be made when the rack runs out, so it includes what the saw took until then. It
-  allows nothing for sawing the tray that's yet to come, since that depends on its lengths.
+None.
 
 ## Rules that must always hold
 
@@ -62,6 +57,10 @@
 - The layout of all the points includes those that can't be reached, so it's just what the plan gives
   without its stock lines. Such a point needs no tray, but it adds lines to the grid, which can change
   how a tie falls.
+- A layout fits only if the usual order of cutting and choice of pieces make every straight, with the
+  saw's loss. Otherwise points wait, even if some other way of cutting would have done.
+- The `tray` that's `Short for the whole plan` is the length that's still to be made when the rack runs
+  out. It includes what the saw took until then, and nothing for sawing the tray that's yet to come.
 - With no new tray there's no cutting list, and so no `lost to the saw` line.
 - A wrong or second saw line is refused even in a plan with no stock line.
 - With too little stock, the saving from replacing branches is that of the kept points' layout.
