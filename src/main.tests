@@ -823,3 +823,76 @@ test "a saw of no width adds just its line, and with no new tray there's no line
       == run_command("", input: "{hut}\nstock tee 1")
   })
 }
+
+test "the tray that's short is also given with sawing" with scenarios {
+  input = """
+    floor 0 0 400 300
+    panel 0 0
+    point 200 100 radio
+    stock elbow 1
+    saw 3
+    """
+  report = """
+    Parts needed
+      elbow               0
+      tee                 0
+      new tray in all  0 cm
+
+    Cables
+      cable in all  0 cm
+
+    Stock left
+      elbow           1
+      tee             0
+      tray in all  0 cm
+
+    Short for the whole plan
+      tray              300 cm
+      tray with sawing  306 cm
+
+    NOT CONNECTED
+      radio at (200, 100): not enough stock
+
+    """
+  expect_report(input, report, exit_code: 1)
+}
+
+test "the tray with sawing allows for every straight, and comes before the fittings"
+    with scenarios {
+  input = """
+    floor 0 0 400 300
+    panel 0 0
+    point 250 200 radio
+    stock straight 200 1
+    stock straight 150 1
+    stock straight 100 1
+    saw 1
+    """
+  report = """
+    Parts needed
+      elbow               0
+      tee                 0
+      new tray in all  0 cm
+
+    Cables
+      cable in all  0 cm
+
+    Stock left
+      straight, 200 cm       1
+      straight, 150 cm       1
+      straight, 100 cm       1
+      elbow                  0
+      tee                    0
+      tray in all       450 cm
+
+    Short for the whole plan
+      tray              1 cm
+      tray with sawing  2 cm
+      elbow                1
+
+    NOT CONNECTED
+      radio at (250, 200): not enough stock
+
+    """
+  expect_report(input, report, exit_code: 1)
+}
