@@ -1,8 +1,10 @@
+import random
 import /src/grid { Grid }
 import /src/model
 import /src/ration { plan, stocked }
 import /src/report { describe }
 import /src/site { parse }
+import /src/stock { Batch }
 
 fn report_for(station: Site) -> Text {
   (layout, ration) = plan(station, Grid.new(station))
@@ -22,6 +24,37 @@ test "the report on a site of any size keeps within its stock" (seed: u64) {
 test "the report on a site of any size allows for the saw" (seed: u64, saw: SawWidth) {
   station = stocked(model.wide_site(seed, max_points: 9), seed, saw)
   expect check(station, report_for(station)) succeeds
+}
+
+// The number in a row of what's short, if there's such a row.
+fn short_of(item: Str, report: Str) -> Int? {
+  rows_under("Short for the whole plan", report)
+    .filter_map(
+      row => (try row.strip_prefix("{item} ")).trim_suffix(" cm").replace(",", "").to_int()
+    )
+    .first()
+}
+
+test "once what's short has come, in pieces of any lengths, no point waits" (
+  seed: u64,
+  saw: SawWidth?,
+) {
+  drawn = each(model.random_site(seed, max_points: 9), model.wide_site(seed, max_points: 9))
+  station = stocked(drawn, seed, saw)
+  report = report_for(station)
+  var more = station.stock else panic("the site has stock")
+  more.elbows += short_of("elbow", report) else 0
+  more.tees += short_of("tee", report) else 0
+
+  var rng = random.new(seed)
+  var rest = short_of("tray with sawing", report) else short_of("tray", report) else 0
+  while rest > 0 {
+    length = rng.between(1, min(rest, 1_000_000))
+    more.rack.add(Batch { length, count: 1 })
+    rest -= length
+  }
+
+  expect not report_for(Site { ..station, stock: more }).contains("not enough stock")
 }
 
 const hut = """
