@@ -22,6 +22,8 @@ None.
 11. Every offcut that's used or left is as long as it will really be after sawing.
 12. A plan with no saw line loses nothing in cutting, and its report says nothing of the saw. Allowing
     for the saw doesn't slow it.
+13. Once the `tray with sawing` is added to the stock, in pieces of any lengths, along with the fittings
+    that are short, no point waits for stock.
 
 ## Other rules
 

@@ -178,15 +178,18 @@ Stock left
   tray in all      99 cm
 
 Short for the whole plan
-  tray  1 cm
+  tray              1 cm
+  tray with sawing  2 cm
 
 NOT CONNECTED
   radio at (200, 100): not enough stock
 ```
 
 The radio waits, since it needs 100 cm and the offcut is 99. Only the order of cutting above is tried, so
-another might lose less. The tray that's short is what's still to be made when the rack runs out, so
-**allow extra for sawing the tray that you order.**
+another might lose less. The `tray` that's short is what's still to be made when the rack runs out.
+**Order the `tray with sawing`,** which is enough in pieces of any lengths. It's the new tray in the layout
+of all the points, plus the saw's width for each of its straights, less all the tray that you listed. It's
+given whenever tray is short and the saw is wider than 0.
 
 ## How it plans
 
@@ -225,6 +228,8 @@ most of their terms.
   are listed and left. That the list has the right elbows and tees is only tested.
 - The saw takes at most its width for each straight. So the rack never runs out if you have the new tray's
   length, plus one saw's width for each straight. With no saw, the totals alone decide whether a layout fits.
+- The layout of all the points fits once you add the fittings that are short and the `tray with sawing`, in
+  pieces of any lengths. That the next run then finds the same layout is only tested.
 
 The proofs start once the plan has been read, and stop before anything is printed. They don't show that
 the planner always finishes, or never crashes. Nor do they show that it uses the least tray, fittings or

@@ -796,7 +796,8 @@ test "a point waits if the saw leaves too little for it" with scenarios {
       tray in all      99 cm
 
     Short for the whole plan
-      tray  1 cm
+      tray              1 cm
+      tray with sawing  2 cm
 
     NOT CONNECTED
       radio at (200, 100): not enough stock
@@ -819,8 +820,11 @@ test "a saw of no width adds just its line, and with no new tray there's no line
     plain = run_command("", input: "{hut}\nstock straight 300 2").stdout
     expect run_command("", input: "{hut}\nstock straight 300 2\nsaw 0").stdout
       == plain.replace("splices: 1\n", "splices: 1\n  lost to the saw: 0 cm\n")
+    short = run_command("", input: "{hut}\nstock tee 1")
+    expect run_command("", input: "{hut}\nstock tee 1\nsaw 0") == short
+    with_sawing = "tray              500 cm\n  tray with sawing  501 cm"
     expect run_command("", input: "{hut}\nstock tee 1\nsaw 1")
-      == run_command("", input: "{hut}\nstock tee 1")
+      == CommandResult { ..short, stdout: short.stdout.replace("tray  500 cm", with_sawing) }
   })
 }
 
@@ -895,4 +899,11 @@ test "the tray with sawing allows for every straight, and comes before the fitti
 
     """
   expect_report(input, report, exit_code: 1)
+}
+
+test "the tray with sawing has commas" with scenarios {
+  input = "floor 0 0 2000 9\npanel 0 0\npoint 2000 9 lamp\nstock straight 999 1\nsaw 100"
+  with_tool(() => {
+    expect run_command("--no-map", input).stdout.contains("\n  tray with sawing  1,210 cm\n")
+  })
 }

@@ -10,13 +10,39 @@ import ./site { Point, Site }
 import ./stock { Stock, pieces_of, tray_in }
 
 // How far a layout exceeds the stock. Each is 0 if there's enough.
-pub data Shortage { tray: Int = 0, elbows: Int = 0, tees: Int = 0 }
+pub data Shortage {
+  tray: Int = 0,              // What's still to be made when the rack runs out.
+  tray_with_sawing: Int = 0,  // What's sure to be enough, whatever lengths it comes in.
+  elbows: Int = 0,
+  tees: Int = 0,
+}
 
 fn Shortage.of(layout: Layout, stock: Stock) -> Shortage {
+  claim is_enough_to_order(result, layout.parts, stock)
+
+  straights = layout.parts.straights
+  tray = missing_tray(straights, stock.rack, stock.saw_width())
+  most_needed = layout.new_length() + stock.saw_width() * straights.size
   Shortage {
-    tray: missing_tray(layout.parts.straights, stock.rack, stock.saw_width()),
+    tray,
+    tray_with_sawing: if tray > 0 { Int(most_needed - stock.rack.length) } else { 0 },
     elbows: max(layout.parts.count(:elbow) - stock.elbows, 0),
     tees: max(layout.parts.count(:tee) - stock.tees, 0),
+  }
+}
+
+// The parts are within any stock that has gained what's short.
+spec fn is_enough_to_order(shortage: Shortage, parts: Parts, stock: Stock) -> Bool {
+  every more: Stock {
+    has_tray = if shortage.tray > 0 {
+      more.rack.length >= stock.rack.length + shortage.tray_with_sawing
+    } else {
+      identical(more.rack, stock.rack)
+    }
+
+    has_fittings =
+      more.elbows >= stock.elbows + shortage.elbows and more.tees >= stock.tees + shortage.tees
+    if has_tray and has_fittings and more.saw == stock.saw { is_within(parts, more) }
   }
 }
 
@@ -88,6 +114,11 @@ pub fn plan(site: Site, grid: Grid, core_count: CoreCount = 1) -> (Layout, Ratio
   // it.
   claim if site.stock is some(stock) and result.1 is some(ration) {
     accounts_for(ration, result.0.parts, stock)
+  }
+
+  // Once what's short has come, the layout of all the points fits.
+  claim if site.stock is some(stock) and result.1 is some(ration) {
+    is_enough_to_order(ration.shortage, planner.plan(site, grid).parts, stock)
   }
 
   whole = planner.plan(site, grid)
@@ -218,6 +249,7 @@ fn layout_of(site: Site, is_kept: [Bool]) -> Layout {
 
 fn Ration.of(layout: Layout, whole: Layout, stock: Stock) -> Ration {
   claim is_within(layout.parts, stock) and accounts_for(result, layout.parts, stock)
+  claim is_enough_to_order(result.shortage, whole.parts, stock)
 
   var waiting = List<Point>()
   for at, cable in layout.cables {

@@ -6,7 +6,7 @@ import ./parts { FittingKind, Parts }
 import ./planner { Cable, Layout }
 import ./ration { Ration, Shortage }
 import ./site { Point, Site }
-import ./stock { Stock }
+import ./stock { SawWidth, Stock }
 
 pub fn describe(site: Site, layout: Layout, ration: Ration? = none) -> Text {
   sections = [
@@ -35,7 +35,7 @@ fn describe_stock(ration: Ration) -> Text {
     if ration.waiting.is_empty() {
       ""
     } else {
-      section("Short for the whole plan", shortage_rows(ration.shortage))
+      section("Short for the whole plan", shortage_rows(ration.shortage, ration.left.saw_width()))
     },
   ])
 }
@@ -110,9 +110,13 @@ fn stock_rows(stock: Stock) -> List<List<Text>> {
   rows
 }
 
-fn shortage_rows(shortage: Shortage) -> List<List<Text>> {
+fn shortage_rows(shortage: Shortage, saw: SawWidth) -> List<List<Text>> {
   var rows = List<List<Text>>()
   if shortage.tray > 0 { rows.push(["tray", centimeters(shortage.tray)]) }
+  if shortage.tray > 0 and saw > 0 {
+    rows.push(["tray with sawing", centimeters(shortage.tray_with_sawing)])
+  }
+
   if shortage.elbows > 0 { rows.push(["elbow", "{shortage.elbows}"]) }
   if shortage.tees > 0 { rows.push(["tee", "{shortage.tees}"]) }
   rows
