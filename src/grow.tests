@@ -1,4 +1,6 @@
-import ./model { Unit, bends_made, best_route, existing_units, open_units, random_site, units_in }
+import ./model {
+  Tray, Unit, costs_from, existing_units, grid_units, open_units, random_site, units_in,
+}
 import ./parts { Parts }
 import ./site
 
@@ -42,21 +44,28 @@ fn new_units(station: Site, grid: Grid) -> Set<Unit> {
   Set.of(units_in(Parts.of(grow(station, grid), station.trays).straights))
 }
 
-// Whether the points can be put in an order in which each took the best route there was.
-fn took_best_routes(station: Site, grid: Grid) -> Bool {
+// Whether the points can be put in an order in which each took the best route there was. No route
+// at all may need less new tray, and none on the grid's lines may beat it on the rest.
+fn took_best_routes(station: Site, grid: Grid, lines: Set<Unit>) -> Bool {
   (open, existing, laid) = (open_units(station), existing_units(station), new_units(station, grid))
   station.points.is_empty() or station.points.any(last => {
     earlier = Site { ..station, points: station.points.filter(point => point != last) }
-    laid_earlier = new_units(earlier, grid)
-    (tray, added) = (existing.union(laid_earlier), laid.difference(laid_earlier).keys())
-    best = best_route(station.panel, last.spot, paid: open, free: tray, tray) else (0, 0)
-    laid.has_all(laid_earlier)
-      and (added.size, bends_made(tray, added)) == best
-      and took_best_routes(earlier, grid)
+    tray = Tray { existing, laid: new_units(earlier, grid) }
+    added = laid.difference(tray.laid).keys()
+    score = grow(station, grid)
+      .cable_length(last.spot)
+      .map(cable => (Int(added.size), tray.fittings_added(added), cable))
+    laid.has_all(tray.laid)
+      and added.size
+        == (costs_from(station.panel, open, existing.union(tray.laid)).get(last.spot) else 0)
+      and score == tray.best_route(station.panel, last.spot, lines)
+      and took_best_routes(earlier, grid, lines)
   })
 }
 
-test "each branch takes the least new tray, and then makes the fewest bends" (seed: u64) {
-  station = random_site(seed, max_points: 4)
-  expect took_best_routes(station, Grid.new(station))
+test "each branch takes the least new tray, then the fewest fittings, then the least cable" (
+  seed: u64,
+) {
+  station = random_site(seed, max_points: each(1, 4, 8))
+  expect took_best_routes(station, Grid.new(station), grid_units(station))
 }

@@ -1,5 +1,4 @@
-// A slow model of a small site, a centimeter at a time. It has no grid, and calls none of the
-// planner's functions.
+// A slow model of a small site, a centimeter at a time. It calls none of the planner's functions.
 import random
 import ./geometry { Rect, Spot, max_coordinate }
 import ./site { ForbiddenArea, Point, Site }
@@ -69,53 +68,77 @@ pub fn costs_from(start: Spot, paid: Set<Unit>, free: Set<Unit> = Set()) -> Map<
   costs
 }
 
-// Whether tray runs both ways at a spot, as at an elbow or a junction.
-fn is_bend(spot: Spot, has_tray: fn(Unit) -> Bool) -> Bool {
-  [east, north, west, south] = units_at(spot)
-  (has_tray(east) or has_tray(west)) and (has_tray(north) or has_tray(south))
+// The open units on the lines through the site's important coordinates.
+pub fn grid_units(site: Site) -> Set<Unit> {
+  spots = site.points.map(point => point.spot) + [site.panel]
+  var xs = spots.map(spot => Int(spot.x)), ys = spots.map(spot => Int(spot.y))
+  for rect in site.floors + site.trays {
+    xs.extend([rect.west, rect.east])
+    ys.extend([rect.south, rect.north])
+  }
+
+  for area in site.forbidden {
+    xs.extend([area.rect.west - 1, area.rect.east + 1])
+    ys.extend([area.rect.south - 1, area.rect.north + 1])
+  }
+
+  Set.of(open_units(site)
+    .keys()
+    .filter(((a, b)) => if a.x == b.x { xs.has(a.x) } else { ys.has(a.y) }))
 }
 
-// Whether adding some units to the tray makes a bend at a spot that had none.
-fn makes_bend(spot: Spot, tray: Set<Unit>, added: [Unit]) -> Bool {
-  is_bend(spot, unit => tray.has(unit) or added.has(unit))
-    and not is_bend(spot, unit => tray.has(unit))
+// The tray that's in place before a route is added.
+pub data Tray { existing: Set<Unit>, laid: Set<Unit> = Set() }
+
+pub fn Tray.has(self, unit: Unit) -> Bool { @existing.has(unit) or @laid.has(unit) }
+
+// The elbows and tees that the parts list would have at a spot, with some units added.
+fn Tray.fittings_at(self, spot: Spot, added: [Unit]) -> Int {
+  arms = units_at(spot).map(unit => @has(unit) or added.has(unit))
+  before = units_at(spot).count(unit => @existing.has(unit))
+  after = arms.count(has_arm => has_arm)
+  is_elbow = before < 2 and after == 2 and arms[0] != arms[2]
+  Int(is_elbow) + max(after, 2) - max(before, 2)
 }
 
-pub fn bends_made(tray: Set<Unit>, added: [Unit]) -> Int {
-  Set.of(added.flat_map(unit => [unit.0, unit.1])).count(spot => makes_bend(spot, tray, added))
+fn Tray.fittings_added_at(self, spot: Spot, added: [Unit]) -> Int {
+  @fittings_at(spot, added) - @fittings_at(spot, [])
 }
 
-// The start of a route. Its cost is its paid units, and the bends that it makes behind its end.
-type Walk { cost: (Int, Int), end: Spot, last_unit: List<Unit> }
+pub fn Tray.fittings_added(self, added: [Unit]) -> Int {
+  Set.of(added.flat_map(unit => [unit.0, unit.1]))
+    .keys()
+    .sum(spot => @fittings_added_at(spot, added))
+}
 
-fn is_cheaper(a: Walk, b: Walk) -> Bool { a.cost < b.cost }
+// A route's new tray, the fittings that it adds, and its whole length.
+pub type Score = (Int, Int, Int)
 
-// The fewest paid units that join two spots, and the fewest bends that so few make in the tray.
-pub fn best_route(
-  from: Spot,
-  to: Spot,
-  paid: Set<Unit>,
-  free: Set<Unit>,
-  tray: Set<Unit>,
-) -> (Int, Int)? {
-  var seen = Set<(Spot, List<Unit>)>(), waiting = Heap<Walk>(), costs = List<(Int, Int)>()
-  waiting.push(Walk { cost: (0, 0), end: from, last_unit: [] }, is_cheaper)
-  while waiting.pop(is_cheaper) is some(walk) {
+// The start of a route. Its score leaves out the fittings at its end.
+type Walk { score: Score, end: Spot, last_unit: List<Unit> }
+
+fn is_better(a: Walk, b: Walk) -> Bool { a.score < b.score }
+
+// The least score of any route between two spots, along the tray and the open units.
+pub fn Tray.best_route(self, from: Spot, to: Spot, open: Set<Unit>) -> Score? {
+  var seen = Set<(Spot, List<Unit>)>(), waiting = Heap<Walk>(), scores = List<Score>()
+  waiting.push(Walk { score: (0, 0, 0), end: from, last_unit: [] }, is_better)
+  while waiting.pop(is_better) is some(walk) {
     if not seen.add((walk.end, walk.last_unit)) { continue }
-    (length, bends) = walk.cost
+    (new_tray, fittings, cable) = walk.score
     if walk.end == to {
-      costs.push((length, bends + Int(makes_bend(to, tray, walk.last_unit))))
+      scores.push((new_tray, fittings + @fittings_added_at(to, walk.last_unit), cable))
     }
 
-    for unit in units_at(walk.end).filter(unit => free.has(unit) or paid.has(unit)) {
-      is_bent = makes_bend(walk.end, tray, walk.last_unit + [unit])
-      cost = (length + Int(not free.has(unit)), bends + Int(is_bent))
+    for unit in units_at(walk.end).filter(unit => @has(unit) or open.has(unit)) {
+      more_fittings = @fittings_added_at(walk.end, walk.last_unit + [unit])
+      score = (new_tray + Int(not @has(unit)), fittings + more_fittings, cable + 1)
       end = if unit.0 == walk.end { unit.1 } else { unit.0 }
-      waiting.push(Walk { cost, end, last_unit: [unit] }, is_cheaper)
+      waiting.push(Walk { score, end, last_unit: [unit] }, is_better)
     }
   }
 
-  costs.min()
+  scores.min()
 }
 
 fn random_spot(edit rng: random.Rng) -> Spot {

@@ -1,5 +1,7 @@
 // Checks each of the rules in NOTES.md against the model, on random sites.
-import ./model { costs_from, existing_units, open_units, random_site, units_at, units_in }
+import ./model {
+  Tray, costs_from, existing_units, grid_units, open_units, random_site, units_at, units_in,
+}
 import ./site { parse }
 
 fn planned(seed: u64, max_points: Int = 9) -> (Site, Layout) {
@@ -69,6 +71,21 @@ test "the fittings are those that the tray's shape needs" (seed: u64) {
     } else {
       expect straights.size == after - before
     }
+  }
+}
+
+test "with one point, no route on the grid beats the layout on tray, fittings and then cable" (
+  seed: u64,
+) {
+  // Few sites have a tie that matters, so each of a site's points is tried alone.
+  drawn = random_site(seed, max_points: 20)
+  tray = Tray { existing: existing_units(drawn) }
+  for point in drawn.points {
+    site = Site { ..drawn, points: [point] }
+    layout = plan(site, Grid.new(site))
+    (new_tray, fittings) = (layout.new_length(), Int(layout.parts.fittings.size))
+    expect layout.cables[0].length.map(cable => (new_tray, fittings, cable))
+      == tray.best_route(site.panel, point.spot, grid_units(site))
   }
 }
 

@@ -1,7 +1,9 @@
 import ./branches { Branches }
 import ./geometry { Rect }
 import ./grow
-import ./model { Unit, bends_made, best_route, existing_units, open_units, random_site, units_in }
+import ./model {
+  Tray, Unit, costs_from, existing_units, grid_units, open_units, random_site, units_in,
+}
 import ./site { Site }
 
 fn units_left_by(cut: Cut, network: Network) -> List<Unit> {
@@ -14,19 +16,18 @@ fn units_along(route: Route, grid: Grid) -> List<Unit> {
   units_in(List.filled_by(spots.size - 1, at => Rect.between(spots[at], spots[at + 1])))
 }
 
-// Whether no route between the same ends takes less new tray, or as little with fewer bends.
+// Whether nothing else that would join its ends, with the rest of the tray in place, takes less new
+// tray, or takes as little on the grid with fewer fittings.
 fn is_best(route: Route, station: Site, grid: Grid, laid: [Unit]) -> Bool {
-  existing = existing_units(station)
-  tray = existing.union(Set.of(laid))
-  added = units_along(route, grid).filter(unit => not existing.has(unit))
-  (from, to) = (grid.spot(node_of(route.start)), grid.spot(route.nodes[0]))
-  best_route(from, to, paid: open_units(station), free: existing, tray)
-    == (added.size, bends_made(tray, added))
+  tray = Tray { existing: existing_units(station), laid: Set.of(laid) }
+  added = units_along(route, grid).filter(unit => not tray.existing.has(unit))
+  (from, to) = (grid.spot(route.nodes[route.nodes.size - 1]), grid.spot(route.nodes[0]))
+  costs_from(from, open_units(station), tray.existing.union(tray.laid)).get(to) == added.size
+    and tray.best_route(from, to, grid_units(station)) is some((_, fittings, _))
+    and fittings == tray.fittings_added(added)
 }
 
-test "each replacement route takes the least new tray, and then makes the fewest bends" (
-  seed: u64,
-) {
+test "each replacement route takes the least new tray, and then the fewest fittings" (seed: u64) {
   station = random_site(seed, max_points: 25)
   grid = Grid.new(station)
   network = grow.grow(station, grid)
@@ -39,9 +40,8 @@ test "each replacement route takes the least new tray, and then makes the fewest
       kept = units_left_by(cut, network)
       all_laid = routes.flat_map(route => units_along(route, grid))
       for route in routes {
-        // Routes that meet at a junction are chosen together, and the others each on its own.
         others = Set.of(all_laid).difference(Set.of(units_along(route, grid))).keys()
-        expect is_best(route, station, grid, kept) or is_best(route, station, grid, kept + others)
+        expect is_best(route, station, grid, kept + others)
       }
     }
   }
