@@ -83,7 +83,7 @@ fn arms(spot: Spot, trays: [Rect]) -> List<Direction> {
 }
 
 // What it takes to join one or more new arms to each other, and to those that exist.
-fn fittings_for(new_arms: [Direction], existing_arms: [Direction]) -> List<FittingKind> {
+pub fn fittings_for(new_arms: [Direction], existing_arms: [Direction]) -> List<FittingKind> {
   match new_arms + existing_arms {
     [_] => []
     [first, second] => if first.axis == second.axis { [] } else { [:elbow] }
