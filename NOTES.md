@@ -24,6 +24,8 @@ None.
     for the saw doesn't slow it.
 13. Once the `tray with sawing` is added to the stock, in pieces of any lengths, along with the fittings
     that are short, no point waits for stock.
+14. When a point is first joined, no route on the grid beats its route on new tray, then new fittings,
+    then cable. So with one point, none beats the layout.
 
 ## Other rules
 
@@ -36,9 +38,12 @@ None.
   corner keeps them apart.
 - A centimeter of tray is worth more than any number of fittings, so the list can have straight lengths
   that are shorter than a real elbow.
-- Among routes that need the same new tray, the one that makes fewer bends is preferred. A bend is a
-  new elbow or junction, even at the route's ends, and the corners of existing tray don't count.
-  Branches are chosen one at a time, so another layout with as much tray may need fewer fittings.
+- A route's fittings are what it adds to the parts list, so turning a new elbow into a tee counts as
+  none.
+- Of two points that need the same new tray, the one that needs fewer fittings is joined first, and
+  then the one with the shorter cable.
+- Of two replacements with the same new tray and fittings, the one with less cable is taken, counting
+  its own routes and the way to them from the panel.
 - A branch that needs less new tray always wins over one with fewer fittings or shorter cables.
 - Once the new tray is chosen, each cable takes the shortest way through the new and existing trays.
   Existing trays may form loops, and the parts of them that no cable uses aren't in the network.

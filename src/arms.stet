@@ -73,7 +73,3 @@ fn each_arm(grid: Grid, run: Rect, visit: fn(Node, Shape)) {
 }
 
 pub fn Arms.at(self, node: Node) -> Joint { @by_node[node] }
-
-pub fn Arms.has(self, node: Node, direction: Direction) -> Bool {
-  (@by_node[node].all & arm(direction)) != 0
-}

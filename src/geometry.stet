@@ -25,6 +25,15 @@ pub table Direction | axis: Axis  | dx: Int | dy: Int {
   south             | :vertical   | 0       | -1
 }
 
+pub fn Direction.opposite(self) -> Direction {
+  match self {
+    :east => :west
+    :north => :south
+    :west => :east
+    :south => :north
+  }
+}
+
 // A rectangle, including its edges. A straight piece of tray is one with no width or no height.
 pub data Rect { west: Coordinate, south: Coordinate, east: Coordinate, north: Coordinate }
   where west <= east and south <= north

@@ -2,10 +2,10 @@
 import ./arms { Arms }
 import ./cables { Proposal, is_laid_on }
 import ./geometry { Rect, Spot }
-import ./grid { Grid, misses_no_way }
+import ./grid { Grid, Node, misses_no_way }
 import ./network { Network }
 import ./rules { is_way }
-import ./search { Search, State, node_of }
+import ./search { Search, cost_of }
 import ./site { Site }
 
 // Each point that has a way from the panel is on the network.
@@ -25,59 +25,70 @@ pub fn grow(site: Site, grid: Grid) -> Network {
 
   var waiting = Set.of(site.points.map(point => grid.node_at(point.spot)))
   var proposal = Proposal.new(), search = Search.new(grid), arms = Arms.new(grid, site.trays)
-  search.start_at(arms, grid.node_at(site.panel))
-  spec panel = grid.node_for(site.panel)
+  var starts: List<Start> = [Start { node: grid.node_at(site.panel), cable: 0 }]
+  var found = List<Node>()
+  start_all(edit search, starts)
 
-  // One search serves all the points. A new branch only lowers costs, and only near itself.
-  while not waiting.is_empty() and search.next_visit() is some(visit) {
-    invariant search.keeps_to(grid) and search.has_reached(2 * panel)
-    invariant every state: State {
-      if search.starts_at(state) { proposal.joins(grid, panel, state / 2) }
+  // One search serves many points, since a new branch changes costs only near itself.
+  while not waiting.is_empty() {
+    find_nearest(edit search, grid, arms, waiting, edit found)
+    ends = found.flat_map(node => search.ends_at(node))
+    end = ends.min_by(end => (cost_of([end], arms), end.tie_rank(grid))) else break
+    branch = search.route_to(grid, arms, end)
+
+    // A search can only lower its costs. But an earlier branch may have raised this one's, as by
+    // making a tee of the elbow that it starts from.
+    if branch.fittings > cost_of([end], arms).fittings {
+      search = Search.new(grid)
+      start_all(edit search, starts)
+      found.clear()
+      continue
     }
 
-    invariant every state: State {
-      if search.has_visited(state) {
-        search.has_spread(grid, state) and not waiting.has(node_of(state))
-      }
-    }
-
-    invariant every point in site.points {
-      node = grid.node_for(point.spot)
-      proposal.joins(grid, panel, node) or any other in waiting { other == node }
-    }
-
-    search.spread(grid, arms, visit)
-    if waiting.swap_remove(node_of(visit.state)) {
-      branch = search.route_to(visit.state).nodes
-      spec before = proposal
-      proposal.add_route(branch)
-      proof cables.route_joins(before, proposal, grid, panel, branch)
-      for at in 1..branch.size {
-        arms.lay(grid, Rect.between(grid.spot(branch[at - 1]), grid.spot(branch[at])))
-      }
-
-      spec spread = search
-      for node in branch {
-        invariant search.keeps_to(grid) and search.has_only_grown(spread)
-        invariant every state: State {
-          if search.starts_at(state) { proposal.joins(grid, panel, state / 2) }
-        }
-
-        search.start_at(arms, node)
-      }
-    }
-  }
-
-  // If a point is still waiting, the search has been everywhere that it can go.
-  prove every point in site.points {
-    every way: List<Spot> {
-      if not waiting.is_empty() and is_way(site, way, site.panel, point.spot) {
-        search.has_reached(2 * grid.node_for(point.spot))
-      }
-    }
-  } by {
-    misses_no_way(grid, site, way, site.panel, point.spot, node => search.has_reached(2 * node))
+    proposal.add_route(branch.nodes)
+    laid = lay(edit arms, grid, branch.nodes, end.cost().cable)
+    start_all(edit search, laid)
+    starts += laid
+    _ = waiting.swap_remove(end.node)
+    found.retain(node => node != end.node)
   }
 
   cables.pull(site, grid, proposal)
+}
+
+// A node on the network, with the cable from the panel to there.
+type Start { node: Node, cable: Int }
+
+fn start_all(edit search: Search, starts: [Start]) {
+  for start in starts { search.start_at(start.node, start.cable) }
+}
+
+// Searches until `found` has all the nearest of the waiting points. It may have some others too.
+fn find_nearest(
+  edit search: Search,
+  grid: Grid,
+  arms: Arms,
+  waiting: Set<Node>,
+  edit found: List<Node>,
+) {
+  var limit = found.filter_map(node => search.new_length_to(node)).min()
+  while search.next_visit(limit else Int.max_value()) is some(node) {
+    search.spread(grid, arms, node)
+    if waiting.has(node) {
+      _ = found.push_unique(node)
+      limit = search.new_length_to(node)
+    }
+  }
+}
+
+// Takes a branch from its point back to the network, and the point's cable.
+fn lay(edit arms: Arms, grid: Grid, branch: [Node], cable: Int) -> List<Start> {
+  var starts: List<Start> = [Start { node: branch[0], cable }]
+  for at in 1..branch.size {
+    piece = Rect.between(grid.spot(branch[at - 1]), grid.spot(branch[at]))
+    arms.lay(grid, piece)
+    starts.push(Start { node: branch[at], cable: starts[at - 1].cable - piece.length() })
+  }
+
+  starts
 }

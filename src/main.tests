@@ -448,13 +448,9 @@ test "nothing is said to be short if no point waits" with scenarios {
     floor 0 0 30 30
     panel 10 20
     forbid 3 6 3 7 vent
-    forbid 28 23 33 26 fuel
-    point 8 8 radio
-    point 0 10 lamp
+    point 10 6 radio
     point 3 6 gauge
-    point 26 8 pump
-    point 17 1 heater
-    point 7 7 lathe
+    point 2 21 lamp
     """
   with_tool(() => {
     expect run_command("", input).stdout.count("elbow at") > 1

@@ -134,3 +134,14 @@ test "no tee is added just to avoid the corners of an existing tray" {
 test "two replacement branches meet in line, if that saves an elbow" {
   expect parts_for("point 50 10 a\npoint -80 -60 b\npoint 50 -20 c") == (220, 1, 1)
 }
+
+test "a fourth arm counts as a tee, though the third only made a tee of an elbow" {
+  hook = "tray 0 0 -50 0\ntray -50 0 -50 -50\ntray -50 -50 -40 -50"
+  points = "point 10 0 a\npoint 10 20 b\npoint 40 0 c\npoint 10 -50 d"
+  expect parts_for("{hook}\n{points}") == (110, 0, 1)
+}
+
+test "a replacement branch adds no needless tee at an existing corner" {
+  corner = "tray 10 20 -20 20\ntray 10 20 10 10"
+  expect parts_for("{corner}\npoint 40 0 a\npoint 20 20 b") == (60, 0, 1)
+}

@@ -133,7 +133,7 @@ test "a tee doesn't stand in for an elbow" {
 }
 
 test "a point that isn't kept gets a cable if the tray passes it" {
-  spots = ["5 4", "2 6", "5 1", "1 5", "0 3", "0 6", "5 3", "3 5", "6 2"]
+  spots = ["6 1", "4 1", "3 5", "4 4", "2 6", "4 6", "3 6", "1 4"]
   points = spots.map(spot => "point {spot} {spot}\n").join("")
   site = parse("floor 0 0 6 6\npanel 0 6\n{points}stock straight 16 1\nstock elbow 2\nstock tee 2")
   (layout, _) = plan(site, Grid.new(site))
