@@ -55,4 +55,13 @@ cases = [
     ("200 points, open floor", 40, open_floor(200, stock_of(straights=999, tees=77), seed=1)),
 ]
 
+# Each size and kind of site in README.md's table, short of each kind of part. The amounts are
+# for each 50 points, and leave many points to try on a network that's already large.
+for points, when_open, when_crowded in [(50, 0.5, 3), (200, 40, 90)]:
+    for seed, (part, amount) in enumerate([("straights", 75), ("elbows", 14), ("tees", 20)], 10):
+        stock = stock_of(**{part: amount * points // 50})
+        name = f"{points} points, short of {part}"
+        cases.append((f"{name}, open floor", when_open, open_floor(points, stock, seed)))
+        cases.append((f"{name}, 40 areas", when_crowded, crowded_floor(points, 40, stock, seed)))
+
 sys.exit(0 if all([is_in_time(*case) for case in cases]) else 1)
