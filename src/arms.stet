@@ -25,6 +25,8 @@ const listed_fittings: List<u8> = List.filled_by(16 * 16, at => {
 // The tray at one node.
 pub type Joint { existing: Shape = 0, all: Shape = 0 }
 
+pub fn Joint.is_bare(self) -> Bool { @all == 0 }
+
 // How much longer the list of fittings gets if the joint also has these arms. Turning a new elbow
 // into a tee adds nothing to it.
 pub fn Joint.fittings_added(self, arms: Shape) -> Int {

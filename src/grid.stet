@@ -19,6 +19,10 @@ pub type Passage = blocked | open | existing_tray
 // A move to a neighboring node.
 pub data Step { to: Node, length: Int, is_new: Bool }
 
+pub fn Step.new_length(self) -> Int {
+  if @is_new { @length } else { 0 }
+}
+
 pub type Grid {
   pub readonly xs: List<Coordinate>,
   pub readonly ys: List<Coordinate>,

@@ -46,3 +46,30 @@ test "each replacement route takes the least new tray, and then the fewest fitti
     }
   }
 }
+
+test "the survey misses nothing that a search from all of each side finds" (seed: u64) {
+  station = each(random_site(seed, max_points: 25), model.wide_site(seed, max_points: 25))
+  grid = Grid.new(station)
+  network = grow.grow(station, grid)
+  branches = Branches.of(network, station)
+  var searches = Searches.new(grid)
+  for fork in 0..network.stops.size {
+    for cut in branches.cuts_at(fork) {
+      var arms = Arms.of(station, grid, network)
+      for piece in network.new_pieces(cut.pieces.map(at => network.stops[at])) {
+        arms.take_up(grid, piece)
+      }
+
+      remains = Remains.of(grid, arms, network, cut)
+
+      // The cut's own branches are within the second limit, so there's always something to find.
+      for limit in [cut.new_length(network) - 1, cut.new_length(network)] {
+        best = searches.best_joining(remains, remains.stops_on(:largest), limit)
+        landings = searches.survey.landings(remains, limit)
+        expect (landings is none) == (best is none)
+        expect searches.best_joining(remains, landings else [], limit)?.cost == best?.cost
+        expect best is not none or limit < cut.new_length(network)
+      }
+    }
+  }
+}

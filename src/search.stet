@@ -125,7 +125,7 @@ pub fn Search.spread(edit self, grid: Grid, arms: Arms, node: Node) {
   (label, joint) = (@labels[node], arms.at(node))
   for direction in Direction.all {
     step = grid.step(node, direction) else continue
-    new_length = label.new_length + if step.is_new { step.length } else { 0 }
+    new_length = label.new_length + step.new_length()
     if new_length > @labels[step.to].new_length { continue }
     (fittings, cable) = label.best_arrival(joint, arm(direction)).leaving(joint, arm(direction))
     arrival = Arrival {

@@ -1,0 +1,80 @@
+// Finds out quickly whether the sides of a cut can be joined with less new tray. Most can't, so
+// this is where planning spends its time.
+//
+// No side's route needs more new tray than its nearest link, since that could take its place. So
+// the floods needn't go far. None starts from the largest side, which is usually most of the
+// network.
+import ./flood { Flood }
+import ./grid { Grid }
+import ./remains { Contact, Remains, Side, other_sides }
+
+// Each flood is as large as the grid, so they're kept from one cut to the next.
+pub type Survey { from_smallest: Flood, from_middle: Flood, from_junctions: Flood }
+
+pub fn Survey.new(grid: Grid) -> Survey {
+  Survey {
+    from_smallest: Flood.new(grid),
+    from_middle: Flood.new(grid),
+    from_junctions: Flood.new(grid),
+  }
+}
+
+// Returns none if the sides can't be joined within the limit. Otherwise it returns some stops on
+// the largest side, which include all those at which the least new tray could join it.
+pub fn Survey.landings(edit self, remains: Remains, limit: Int) -> List<Size>? {
+  var links = nearest_links(edit @from_smallest, remains, :smallest, limit)
+  first = try links.first()
+  rest = limit - first.new_length
+  links += nearest_links(edit @from_middle, remains, :middle, rest)
+
+  // If those two are nearest to each other, the second link may come from either.
+  if links.all(link => link.to != :largest) {
+    links += spread(edit @from_smallest, remains, from: :smallest, to: [:largest], rest)
+    links += spread(edit @from_middle, remains, from: :middle, to: [:largest], rest)
+  }
+
+  third_side: Side = if first.to == :middle { :largest } else { :middle }
+  second = links
+    .filter(link => [link.from, link.to].has(third_side) and link.new_length <= rest)
+    .min_by(link => link.new_length)
+
+  // A junction that only ties with two links may still need fewer fittings.
+  by_junction = @spread_from_junctions(remains, first.new_length + (second?.new_length else rest))
+  if second is none and by_junction.is_empty() { return none }
+  (links + by_junction).filter(contact => contact.to == :largest).map(contact => contact.stop)
+}
+
+// Goes on to the largest side from every node at which the other two floods meet.
+fn Survey.spread_from_junctions(edit self, remains: Remains, limit: Int) -> List<Contact> {
+  @from_junctions.clear()
+  for node in @from_smallest.reached {
+    if @from_smallest.new_length_to(node) is some(first)
+        and @from_middle.new_length_to(node) is some(second)
+        and first + second <= limit {
+      @from_junctions.start_at(node, first + second)
+    }
+  }
+
+  spread(edit @from_junctions, remains, from: :middle, to: [:largest], limit)
+}
+
+fn nearest_links(edit flood: Flood, remains: Remains, from: Side, limit: Int) -> List<Contact> {
+  flood.clear()
+  for stop in remains.stops_on(from) { flood.start_at(remains.node_of(stop), 0) }
+  spread(edit flood, remains, from, to: other_sides(from), limit)
+}
+
+// Returns all the nearest stops on some sides, if they're within the limit.
+fn spread(
+  edit flood: Flood,
+  remains: Remains,
+  from: Side,
+  to: [Side],
+  limit: Int,
+) -> List<Contact> {
+  nearest = flood.spread(remains.grid, limit, visit => {
+    remains.contact_at(visit.node, from, visit.new_length) is some(contact) and to.has(contact.to)
+  })
+
+  nearest.filter_map(visit => remains.contact_at(visit.node, from, visit.new_length))
+}
