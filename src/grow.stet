@@ -39,7 +39,7 @@ pub fn grow(site: Site, grid: Grid) -> Network {
     // A search can only lower its costs. But an earlier branch may have raised this one's, as by
     // making a tee of the elbow that it starts from.
     if branch.fittings > cost_of([end], arms).fittings {
-      search = Search.new(grid)
+      search.clear()
       start_all(edit search, starts)
       found.clear()
       continue
@@ -77,6 +77,7 @@ fn find_nearest(
     if waiting.has(node) {
       _ = found.push_unique(node)
       limit = search.new_length_to(node)
+      if limit == 0 { return }  // It needs no new tray, so it can go before any that tie with it.
     }
   }
 }
