@@ -28,6 +28,9 @@ pub fn Arrival.arm(self) -> Shape {
   if @back is some(direction) { arm(direction) } else { 0 }
 }
 
+// The arm settles a tie, so that the order in which routes are found doesn't matter.
+fn Arrival.rank(self) -> (u32, Int, Shape) { (@fittings, @cable, @arm()) }
+
 // The fittings and the cable, once the route has left the node by some arms.
 fn Arrival.leaving(self, joint: Joint, onward: Shape) -> (Int, Int) {
   (@fittings + joint.fittings_added(@arm() | onward), @cable)
@@ -46,7 +49,13 @@ type Label {
 
 const by_no_new_tray = 2
 
+spec fn Label.has(self, arrival: Arrival) -> Bool {
+  any slot in @arrivals { slot == arrival }
+}
+
 fn Label.best_arrival(self, joint: Joint, onward: Shape) -> Arrival {
+  claim @has(result)
+
   var best: Arrival? = none
   for slot in @arrivals {
     arrival = slot else continue
@@ -69,12 +78,57 @@ pub type Search {
   pub readonly reached: List<Node> = [],
   queue: Heap<Visit> = Heap(),
 }
+  claim every node, label in @labels {
+    label == Label {} or (label.new_length != unreached and @reached.has(node))
+  }
+  claim every node, label in @labels {
+    if label.is_queued {
+      any visit in @queue.items() { visit.node == node }
+    }
+  }
+
+pub spec fn Search.has_reached(self, node: Int) -> Bool {
+  0 <= node < @labels.size and @labels[node].new_length != unreached
+}
+
+// It has been reached, and `next_visit` won't return it unless a cheaper route is found.
+pub spec fn Search.has_visited(self, node: Int) -> Bool {
+  @has_reached(node) and not @labels[node].is_queued
+}
+
+spec fn Search.has_stepped(self, grid: Grid, node: Int, direction: Direction) -> Bool {
+  grid.passage(node, direction) is :blocked or @has_reached(grid.neighbor(node, direction))
+}
+
+// Every node that's one step away has been reached.
+pub spec fn Search.has_spread(self, grid: Grid, node: Int) -> Bool {
+  every direction: Direction { @has_stepped(grid, node, direction) }
+}
+
+pub spec fn Search.starts_at(self, node: Int) -> Bool {
+  0 <= node < @labels.size
+    and any slot in @labels[node].arrivals { slot is some(arrival) and arrival.back is none }
+}
+
+// Since then, it has forgotten no node and visited none.
+pub spec fn Search.has_only_grown(self, before: Search) -> Bool {
+  (every node: Node {
+    if before.has_reached(node) { @has_reached(node) }
+  })
+    and (every node: Node {
+      if @has_visited(node) { before.has_visited(node) }
+    })
+}
 
 pub fn Search.new(grid: Grid) -> Search {
+  claim every node: Node { not result.has_reached(node) and not result.starts_at(node) }
+
   Search { labels: List.filled(grid.node_count(), Label {}) }
 }
 
 pub fn Search.clear(edit self) {
+  claim every node: Node { not @has_reached(node) and not @starts_at(node) }
+
   for node in @reached { @labels[node] = Label {} }
   @reached.clear()
   @queue.clear()
@@ -83,27 +137,43 @@ pub fn Search.clear(edit self) {
 // Lets routes start at a node, with some cable behind them. This may be called between visits, and
 // has to be if tray has been laid there.
 pub fn Search.start_at(edit self, node: Node, cable: Int) {
-  _ = @offer(node, 0, by_no_new_tray, Arrival { back: none, fittings: 0, cable })
-  @enqueue(node, Cost {})
-}
-
-// Returns whether the route is cheaper than any that's like it.
-fn Search.offer(edit self, node: Node, new_length: Int, slot: Int, arrival: Arrival) -> Bool {
-  edit label = @labels[node]
-  if new_length > label.new_length { return false }
-  if label.new_length == unreached { @reached.push(node) }
-  if new_length < label.new_length { label = Label { new_length } }
-  if label.arrivals[slot] is some(known)
-      and (known.fittings, known.cable, known.arm())
-        <= (arrival.fittings, arrival.cable, arrival.arm()) {
-    return false
+  claim @has_only_grown(old self) and @has_reached(node)
+  claim every other: Node {
+    if @starts_at(other) { (old self).starts_at(other) or other == node }
   }
 
+  @offer(node, 0, by_no_new_tray, Arrival { back: none, fittings: 0, cable })
+  if not @labels[node].is_queued { @enqueue(node, Cost {}) }
+}
+
+// Keeps a route if it's better than any that arrives alike.
+fn Search.offer(edit self, node: Node, new_length: Int, slot: Int, arrival: Arrival) {
+  // Otherwise the node would still count as unreached.
+  require new_length < unreached
+  claim @has_only_grown(old self) and @has_reached(node)
+  claim every other: Node {
+    if @starts_at(other) {
+      (old self).starts_at(other) or (other == node and arrival.back is none)
+    }
+  }
+
+  edit label = @labels[node]
+  if new_length > label.new_length { return }
+  if label.new_length == unreached { @reached.push(node) }
+  if new_length < label.new_length { label = Label { new_length } }
+  if label.arrivals[slot] is some(known) and known.rank() <= arrival.rank() { return }
   label.arrivals[slot] = arrival
-  true
+  if slot == by_no_new_tray {
+    @enqueue(node, Cost { new_length, fittings: arrival.fittings, cable: arrival.cable })
+  } else if not label.is_queued {
+    // All the routes by new tray are known before its turn comes, so one visit serves them all.
+    @enqueue(node, Cost { new_length })
+  }
 }
 
 fn Search.enqueue(edit self, node: Node, cost: Cost) {
+  proved require @has_reached(node)
+
   @labels[node].is_queued = true
   @queue.push(Visit { node, cost }, is_sooner)
 }
@@ -111,6 +181,16 @@ fn Search.enqueue(edit self, node: Node, cost: Cost) {
 // Returns the nearest node that's waiting for a visit, unless it needs more new tray than the
 // limit. Once there's none, the routes within the limit are the best there are.
 pub fn Search.next_visit(edit self, limit: Int = unreached) -> Node? {
+  claim every node: Node { @has_reached(node) == (old self).has_reached(node) }
+  claim every node: Node { @starts_at(node) == (old self).starts_at(node) }
+  claim every node: Node {
+    if @has_visited(node) { (old self).has_visited(node) or result == node }
+  }
+
+  claim if result is none and limit == unreached {
+    every node: Node { @has_visited(node) == @has_reached(node) }
+  }
+
   while @queue.peek() is some(visit) and visit.cost.new_length <= limit {
     node = visit.node
     @queue.pop(is_sooner)
@@ -122,8 +202,16 @@ pub fn Search.next_visit(edit self, limit: Int = unreached) -> Node? {
 
 // Lets routes go on from a node that `next_visit` returned.
 pub fn Search.spread(edit self, grid: Grid, arms: Arms, node: Node) {
+  claim @has_only_grown(old self) and @has_spread(grid, node)
+  claim every other: Node {
+    if @starts_at(other) { (old self).starts_at(other) }
+  }
+
   (label, joint) = (@labels[node], arms.at(node))
-  for direction in Direction.all {
+  for at, direction in Direction.all {
+    invariant @has_only_grown(old self)
+    invariant every done in Direction.all[..at] { @has_stepped(grid, node, done) }
+
     step = grid.step(node, direction) else continue
     new_length = label.new_length + step.new_length()
     if new_length > @labels[step.to].new_length { continue }
@@ -134,15 +222,8 @@ pub fn Search.spread(edit self, grid: Grid, arms: Arms, node: Node) {
       cable: cable + step.length,
     }
 
-    if not step.is_new {
-      if @offer(step.to, new_length, by_no_new_tray, arrival) {
-        @enqueue(step.to, Cost { new_length, fittings, cable: arrival.cable })
-      }
-    } else if @offer(step.to, new_length, Int(direction.axis), arrival)
-        and not @labels[step.to].is_queued {
-      // All the routes by new tray are known before its turn comes, so one visit serves them all.
-      @enqueue(step.to, Cost { new_length })
-    }
+    slot = if step.is_new { Int(direction.axis) } else { by_no_new_tray }
+    @offer(step.to, new_length, slot, arrival)
   }
 }
 
@@ -161,16 +242,30 @@ pub fn End.cost(self) -> Cost {
 
 // Any of the routes that cost the same would do. This order gives the answers in the owner's cases:
 // the longest last step, and then the one from the south or the west.
-pub fn End.tie_rank(self, grid: Grid) -> (Node, Int, Node) {
+fn End.tie_rank(self, grid: Grid) -> (Node, Int, Node) {
   back = @arrival.back else return (@node, 0, @node)
   step = grid.step(@node, back) else panic("the route came that way")
   (@node, -step.length, step.to)
 }
 
+pub spec fn Search.has_end(self, end: End) -> Bool {
+  0 <= end.node < @labels.size and @labels[end.node].has(end.arrival)
+}
+
 // The routes to a node that could be the best, depending on what else is joined there.
 pub fn Search.ends_at(self, node: Node) -> List<End> {
+  claim every end in result { end.node == node and @has_end(end) }
+
   label = @labels[node]
   label.arrivals.filter_map(slot => End { node, new_length: label.new_length, arrival: try slot })
+}
+
+// The cheapest route to any of some nodes that have been reached.
+pub fn Search.best_end(self, grid: Grid, arms: Arms, nodes: [Node]) -> End {
+  claim @has_end(result)
+
+  ends = nodes.flat_map(node => @ends_at(node))
+  ends.min_by(end => (cost_of([end], arms), end.tie_rank(grid))) else panic("there's a route")
 }
 
 // What some routes cost together, with the fittings where they end.
@@ -196,9 +291,17 @@ pub fn cost_of(ends: [End], arms: Arms) -> Cost {
 pub data Route { nodes: List<Node>, fittings: Int }
 
 pub fn Search.route_to(self, grid: Grid, arms: Arms, end: End) -> Route {
+  claim result.nodes.first() == end.node and grid.leads_back(result.nodes)
+  claim if @has_end(end) { result.nodes.last() is some(start) and @starts_at(start) }
+
   var node = end.node, arrival = end.arrival
   var route = Route { nodes: [node], fittings: arms.at(node).fittings_added(arrival.arm()) }
   while arrival.back is some(back) {
+    invariant route.nodes.first() == end.node
+      and route.nodes.last() == node
+      and grid.leads_back(route.nodes)
+    invariant if @has_end(end) { 0 <= node < @labels.size and @labels[node].has(arrival) }
+
     node = grid.step(node, back)?.to else panic("the route came that way")
     onward = arm(back.opposite())
     arrival = @labels[node].best_arrival(arms.at(node), onward)
