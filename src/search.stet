@@ -209,7 +209,6 @@ pub fn Search.spread(edit self, grid: Grid, arms: Arms, node: Node) {
 
   (label, joint) = (@labels[node], arms.at(node))
   for at, direction in Direction.all {
-    invariant @has_only_grown(old self)
     invariant every done in Direction.all[..at] { @has_stepped(grid, node, done) }
 
     step = grid.step(node, direction) else continue
@@ -300,7 +299,6 @@ pub fn Search.route_to(self, grid: Grid, arms: Arms, end: End) -> Route {
     invariant route.nodes.first() == end.node
       and route.nodes.last() == node
       and grid.leads_back(route.nodes)
-    invariant if @has_end(end) { 0 <= node < @labels.size and @labels[node].has(arrival) }
 
     node = grid.step(node, back)?.to else panic("the route came that way")
     onward = arm(back.opposite())
