@@ -145,3 +145,11 @@ test "a replacement branch adds no needless tee at an existing corner" {
   corner = "tray 10 20 -20 20\ntray 10 20 10 10"
   expect parts_for("{corner}\npoint 40 0 a\npoint 20 20 b") == (60, 0, 1)
 }
+
+test "of two replacements with the same parts, the one that's nearer the panel is taken" {
+  hook = "tray 0 0 5000 0\ntray 5000 0 5000 -80\ntray 70 -80 5000 -80"
+  points = "point -30 -50 a\npoint 40 -40 b\npoint 0 -80 c"
+  station = parse("floor -200 -200 200 200\npanel 0 0\n{hook}\n{points}")
+  layout = plan(station, Grid.new(station))
+  expect layout.saved > 0 and layout.cables.all(cable => cable.length == 80)
+}
