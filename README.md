@@ -145,8 +145,18 @@ and one core takes two or three times as long. More forbidden areas take longer.
 
 | Points | On an open floor | Among 40 forbidden areas and 20 trays |
 |-|-|-|
-| 50 | under half a second | 1 to 3 seconds |
-| 200 | 5 to 40 seconds | 20 to 90 seconds |
+| 50 | under half a second | under 3 seconds |
+| 200 | under 40 seconds | under 90 seconds |
+
+`stet build && slow/times.py tmp/main` checks those times on 16 plans, and none misses. These are the four
+from REVIEWS.md:
+
+| Plan | Short of | Measured | Promised |
+|-|-|-|-|
+| 50 points, 100 areas | elbows | 2.4 s | a few seconds |
+| 50 points, 40 areas | elbows | 1.0 s | 3 s |
+| 200 points, 40 areas | elbows | 15 s | 90 s |
+| 200 points, open floor | tees | 9 s | 40 s |
 
 ### The saw
 
@@ -198,9 +208,18 @@ nearest point each time. Then it cuts out the branches at each fork and joins wh
 way, for as long as that saves new tray. The result is short, but with three or more points it may not
 be the shortest possible.
 
-A plan with 200 points, no two in line, takes about 2 seconds. One with 750 takes about 30 seconds and
-175 MB. The grid grows with the square of the number of different coordinates, and forbidden areas add
-to those: 200 points among 200 areas take about 7 seconds, and 500 among 500 about a minute.
+When a point is first joined, it takes the route on the grid with:
+1. the least new tray;
+2. then the fewest new fittings, as the parts list counts them, so a tee at an existing corner is one, and
+   a four-way junction there is two;
+3. then the shortest cable from the panel.
+
+Replacements count fittings in the same way, but are accepted only for less new tray. Branches are chosen
+one at a time, so **with several points, another layout may need fewer fittings or less cable.**
+
+A plan with 200 points, no two in line, takes under a second. One with 750 takes about 5 seconds and
+130 MB. The grid grows with the square of the number of different coordinates, and forbidden areas add
+to those: 200 points among 200 areas take about 2 seconds, and 500 among 500 about 20 seconds and 500 MB.
 
 ## What's proved, and what's tested
 
@@ -246,10 +265,11 @@ cable, so a point that waits for stock might be connected by another layout, or 
 **Only tested**
 - The elbows and tees are those that the layout needs, and the straight lengths end at them.
 - The network has no dead end, and each cable takes the shortest way through the new and existing tray.
-  Another layout with the same parts may need far less cable.
 - Replacements are found. With one or two points, no layout needs less new tray. With more, no one
   straight length could be swapped for less.
-- No route between a branch's two ends takes the same new tray and makes fewer bends, when it's chosen.
+- When a point is first joined, no route on the grid beats its own on new tray, then fittings, then cable.
+  So with one point, none beats the layout. No route of a replacement could be swapped for one on the grid
+  with the same new tray and fewer fittings.
 - Earlier points are kept first, on any number of cores, and each other point that the tray joins to the
   panel gets a cable.
 - The layout that's tried for some points is just what a plan with only their lines gets, and the kept
@@ -266,8 +286,9 @@ cable, so a point that waits for stock might be connected by another layout, or 
 
 | Test | What it checks | On which sites |
 |-|-|-|
-| src/model.tests, a centimeter at a time | The layout, its bends, and how short it is | Random ones 14 cm across, on both sides of 0 and at the limits |
+| src/model.tests, a centimeter at a time | The layout, its fittings and cables, and how short it is | Random ones 14 cm across, on both sides of 0 and at the limits |
 | test/audit.stet | The printed report, but not how short the layout is | Random ones up to thousands of kilometers across, and by the built program, two with 200 points and two with 50 and too little stock, one of them with a saw |
+| test/audit.tests | No point waits once what's printed as short has been added to the stock | Both kinds of random ones, with and without a saw |
 | src/ration.tests, a point at a time | Which points get a cable | Random ones 14 cm across, with about the stock that they need, with and without a saw |
 | src/cutting.tests, a piece at a time | The cutting list, and what's missing if the rack runs out | Random straights and stock, with saws of four widths |
 | src/drawing.tests | The map | Both kinds of random ones |

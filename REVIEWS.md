@@ -1,5 +1,8 @@
 # Reviews
 
+Bugs 1 to 3 below have since been fixed, as have the short order and the four-way junction. The owner has
+let the other gaps stand.
+
 ## 2027-01-08, of 349655d
 
 Two bugs, neither in the saw's arithmetic. In the plans below, `;` stands for a new line.
