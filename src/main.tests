@@ -21,6 +21,13 @@ pub fn expect_report(input: Str, report: Str, exit_code: Int) {
   })
 }
 
+pub fn expect_unconnected(input: Str, report: Str, message: Str) {
+  with_tool(() => {
+    expect run_command("--no-map", input)
+      == CommandResult { exit_code: 1, stdout: report, stderr: "trayplan: {message}\n" }
+  })
+}
+
 fn refusal(message: Str) -> CommandResult {
   CommandResult { exit_code: 2, stderr: "trayplan: {message}\n" }
 }
@@ -30,6 +37,59 @@ test "the plan comes from a file or from standard input" with scenarios {
     from_file = run_command("hut")
     expect from_file.exit_code == 0 and from_file.stdout.contains("heater")
     expect run_command(each("", "-"), input: hut) == from_file
+  })
+}
+
+test "a plan in a file gets its map and its report" with scenarios {
+  input = """
+    floor 0 0 480 120
+    panel 0 0
+    tray 0 0 200 0
+    forbid 301 41 399 79 fuel
+    point 480 120 lamp
+    point 100 120 radio
+
+    """
+  report = """
+    Layout, in cm (crowded places are stretched)
+      120 ··········●━━━━━━━━━━━━━━━━━━━━━━━━━━━━━━━━━━━━━●  radio, lamp
+          ··········┃······································
+       80 ··········┃······································
+          ··········┃····················▒▒▒▒▒▒▒▒▒·········
+       40 ··········┃······································
+          ··········┃······································
+        0 P─────────┸┄┄┄┄┄┄┄┄┄╴····························
+          |         |         |         |         |       |
+          0         100       200       300       400     480
+      P panel  ● point  ━━ new  ── reused  ┄┄ unused  ▒ forbidden  · floor
+
+    New tray
+      (100, 120) to (480, 120)  380 cm
+      (100, 0) to (100, 120)    120 cm
+
+    Existing tray reused
+      (0, 0) to (100, 0)  100 cm
+
+    Fittings
+      elbow at (100, 120)
+      tee at (100, 0)
+
+    Parts needed
+      straight, 380 cm       1
+      straight, 120 cm       1
+      elbow                  1
+      tee                    1
+      new tray in all   500 cm
+
+    Cables
+      lamp at (480, 120)   600 cm
+      radio at (100, 120)  220 cm
+      cable in all         820 cm
+
+    """
+  with_tool(() => {
+    scenarios.write_file("hut.txt", input)
+    expect run_command("hut.txt") == CommandResult { exit_code: 0, stdout: report }
   })
 }
 
@@ -82,6 +142,14 @@ test "input that can't be used is refused with 2" with scenarios {
     expect run_command("", input: "{hut}\npoint 1 2") == refusal("line 4: expected point X Y NAME")
     scenarios.write_file("binary", [0xff, 0xfe])
     expect run_command("binary") == refusal("the plan isn't UTF-8 text")
+  })
+}
+
+test "a name that's repeated is refused, however it's spaced and its line ends" with scenarios {
+  start = "floor 0 0 400 300\r\n# The pumps\rpanel 0 0\n"
+  with_tool(() => {
+    expect run_command("--no-map", input: "{start}point 100 0 pump #2\rpoint 200 0 pump   #2\n")
+      == refusal("line 5: another point already has this name")
   })
 }
 

@@ -1,6 +1,6 @@
 // What the report says is short for the whole plan.
 import server/scenarios { run_command }
-import /src/main { expect_report, with_tool }
+import /src/main { expect_report, expect_unconnected, with_tool }
 
 test "the tray that's short is also given with sawing" with scenarios {
   input = """
@@ -98,4 +98,48 @@ test "nothing is said to be short if no point waits" with scenarios {
     expect run.stdout.count("elbow at") == 1 and not run.stdout.contains("Short for")
     expect run.stderr == "trayplan: some points can't be reached\n"
   })
+}
+
+test "a saw of no width gives no tray with sawing" with scenarios {
+  input = """
+    floor 0 0 400 300
+    panel 0 0
+    point 200 0 heater
+    point 400 0 lamp
+    stock straight 300 1
+    saw 0
+    """
+  report = """
+    New tray
+      (0, 0) to (200, 0)  200 cm
+
+    Parts needed
+      straight, 200 cm       1
+      elbow                  0
+      tee                    0
+      new tray in all   200 cm
+
+    Cables
+      heater at (200, 0)  200 cm
+      cable in all        200 cm
+
+    Cutting list
+      (0, 0) to (200, 0): 200 from 300
+      splices: 0
+      lost to the saw: 0 cm
+
+    Stock left
+      straight, 100 cm       1
+      elbow                  0
+      tee                    0
+      tray in all       100 cm
+
+    Short for the whole plan
+      tray  100 cm
+
+    NOT CONNECTED
+      lamp at (400, 0): not enough stock
+
+    """
+  expect_unconnected(input, report, "there isn't enough stock for some points")
 }

@@ -211,3 +211,46 @@ test "a later point takes the shorter cable too" with scenarios {
     """
   expect_report(input, report, exit_code: 0)
 }
+
+test "four runs from the panel take two tees, and points may share a spot" with scenarios {
+  input = """
+    floor 0 0 400 400
+    panel 200 200
+    point 200 200 meter
+    point 400 200 heater
+    point 400 200 Heater
+    point 50 200 pump
+    point 200 300 radio
+    point 200 100 lamp
+    """
+  report = """
+    New tray
+      (50, 200) to (200, 200)   150 cm
+      (200, 200) to (400, 200)  200 cm
+      (200, 100) to (200, 200)  100 cm
+      (200, 200) to (200, 300)  100 cm
+
+    Fittings
+      tee at (200, 200)
+      tee at (200, 200)
+
+    Parts needed
+      straight, 200 cm       1
+      straight, 150 cm       1
+      straight, 100 cm       2
+      elbow                  0
+      tee                    2
+      new tray in all   550 cm
+
+    Cables
+      meter at (200, 200)     0 cm
+      heater at (400, 200)  200 cm
+      Heater at (400, 200)  200 cm
+      pump at (50, 200)     150 cm
+      radio at (200, 300)   100 cm
+      lamp at (200, 100)    100 cm
+      cable in all          750 cm
+
+    """
+  expect_report(input, report, exit_code: 0)
+}
