@@ -9,8 +9,10 @@ fn pieces_in(batches: [Batch]) -> List<Int> {
   batches.flat_map(batch => List.filled(batch.count, Int(batch.length)))
 }
 
-// The ticket's rule, a piece at a time. Returns the pieces that it takes, and how much longer they
-// are than the straight. That's negative if they ran out.
+// Makes a straight a piece at a time. While what remains is longer than every piece, the longest is
+// used whole. The rest comes from the shortest that's long enough, and what the saw leaves of that
+// goes back on hand. Returns the pieces that it takes, and how much longer they are than the
+// straight. That's negative if they ran out.
 fn cut_by_hand(length: Int, edit on_hand: List<Int>, saw: Int) -> (List<Int>, Int) {
   var taken = List<Int>(), rest = length
   on_hand.sort()

@@ -109,47 +109,51 @@ test "the last check refuses tray that crosses or grazes a forbidden area" {
   expect keeps_out([Rect { west: 0, south: y, east: 30, north: y }], areas) == (y is 9 | 21)
 }
 
-// Returns the new tray, the elbows and the tees for a panel at (0, 0).
-fn parts_for(items: Str) -> (Int, Int, Int) {
-  station = parse("floor -200 -200 200 200\npanel 0 0\n{items}")
-  layout = plan(station, Grid.new(station))
+// Returns the new tray, the elbows and the tees. The model in ration.tests relies on this, so it
+// doesn't call `Layout.new_length` or `Parts.count`, as the code that it checks does.
+pub fn needs_of(layout: Layout) -> (Int, Int, Int) {
   elbows = layout.parts.fittings.count(fitting => fitting.kind == :elbow)
-  (layout.new_length(), elbows, layout.parts.fittings.size - elbows)
+  (layout.network.new_length, elbows, layout.parts.fittings.size - elbows)
+}
+
+// The layout for a panel at (0, 0).
+fn layout_for(items: Str) -> Layout {
+  station = parse("floor -200 -200 200 200\npanel 0 0\n{items}")
+  plan(station, Grid.new(station))
 }
 
 test "a run goes straight on past a point, if turning there would take another elbow" {
-  expect parts_for("point 100 0 a\npoint 200 {each(100, -100)} b") == (300, 1, 0)
+  expect needs_of(layout_for("point 100 0 a\npoint 200 {each(100, -100)} b")) == (300, 1, 0)
 }
 
 test "new tray meets the end of an existing one in line, if that saves an elbow" {
   tray = each("0 0 -50 0", "0 0 0 -50", "100 100 150 100", "100 100 100 150")
-  expect parts_for("tray {tray}\npoint 100 100 a") == (200, 1, 0)
+  expect needs_of(layout_for("tray {tray}\npoint 100 100 a")) == (200, 1, 0)
 }
 
 test "no tee is added just to avoid the corners of an existing tray" {
   hook = "tray 0 0 0 100\ntray 0 100 100 100\ntray 100 100 100 80"
-  expect parts_for("{hook}\ntray 0 0 200 0\npoint 100 40 a") == (40, 0, 0)
+  expect needs_of(layout_for("{hook}\ntray 0 0 200 0\npoint 100 40 a")) == (40, 0, 0)
 }
 
 test "two replacement branches meet in line, if that saves an elbow" {
-  expect parts_for("point 50 10 a\npoint -80 -60 b\npoint 50 -20 c") == (220, 1, 1)
+  expect needs_of(layout_for("point 50 10 a\npoint -80 -60 b\npoint 50 -20 c")) == (220, 1, 1)
 }
 
 test "a fourth arm counts as a tee, though the third only made a tee of an elbow" {
   hook = "tray 0 0 -50 0\ntray -50 0 -50 -50\ntray -50 -50 -40 -50"
   points = "point 10 0 a\npoint 10 20 b\npoint 40 0 c\npoint 10 -50 d"
-  expect parts_for("{hook}\n{points}") == (110, 0, 1)
+  expect needs_of(layout_for("{hook}\n{points}")) == (110, 0, 1)
 }
 
 test "a replacement branch adds no needless tee at an existing corner" {
   corner = "tray 10 20 -20 20\ntray 10 20 10 10"
-  expect parts_for("{corner}\npoint 40 0 a\npoint 20 20 b") == (60, 0, 1)
+  expect needs_of(layout_for("{corner}\npoint 40 0 a\npoint 20 20 b")) == (60, 0, 1)
 }
 
 test "of two replacements with the same parts, the one that's nearer the panel is taken" {
   hook = "tray 0 0 5000 0\ntray 5000 0 5000 -80\ntray 70 -80 5000 -80"
   points = "point -30 -50 a\npoint 40 -40 b\npoint 0 -80 c"
-  station = parse("floor -200 -200 200 200\npanel 0 0\n{hook}\n{points}")
-  layout = plan(station, Grid.new(station))
+  layout = layout_for("{hook}\n{points}")
   expect layout.saved > 0 and layout.cables.all(cable => cable.length == 80)
 }

@@ -1,6 +1,7 @@
 import random
 import ./cutting { missing_by_hand }
 import ./model { costs_from, existing_units, open_units, random_site, units_in }
+import ./planner { needs_of }
 import ./site { parse }
 import ./stock { Batch, Rack, SawWidth }
 
@@ -8,12 +9,6 @@ import ./stock { Batch, Rack, SawWidth }
 fn layout_with(site: Site, points: [Point]) -> Layout {
   fewer = Site { ..site, points: site.points.filter(point => points.has(point)), stock: none }
   planner.plan(fewer, Grid.new(fewer))
-}
-
-// Returns the new tray, the elbows and the tees.
-fn needs_of(layout: Layout) -> (Int, Int, Int) {
-  elbows = layout.parts.fittings.count(fitting => fitting.kind == :elbow)
-  (layout.network.new_length, elbows, layout.parts.fittings.size - elbows)
 }
 
 // Often just enough, and often too little.
@@ -53,7 +48,8 @@ fn has_enough_for(site: Site, points: [Point]) -> Bool {
     and tees <= stock.tees
 }
 
-// The ticket's first two rules.
+// All the points are kept if their layout fits. Otherwise each reachable one, in order, is kept if
+// the layout of it and those already kept fits, round after round until a round keeps none.
 fn kept_by_hand(site: Site, reachable: [Point]) -> List<Point> {
   if has_enough_for(site, site.points) { return site.points }
   var kept = List<Point>()
@@ -89,7 +85,7 @@ fn expect_rationed_by_hand(site: Site, cores: FewCores) {
   expect ration.shortage.tray == missing_by_hand(straights, stock.rack.batches, stock.saw else 0)
 }
 
-test "the points that get a cable are those that the ticket's rules give" (
+test "the points that get a cable are those kept by hand, and those that their tray joins" (
   seed: u64,
   cores: FewCores,
 ) {

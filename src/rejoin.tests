@@ -27,49 +27,51 @@ fn is_best(route: Route, station: Site, grid: Grid, laid: [Unit]) -> Bool {
     and fittings == tray.fittings_added(added)
 }
 
-test "each replacement route takes the least new tray, and then the fewest fittings" (seed: u64) {
-  station = random_site(seed, max_points: 25)
+// Returns a site's grid, its first network, and every cut that could be made in that.
+fn grown_with_cuts(station: Site) -> (Grid, Network, List<Cut>) {
   grid = Grid.new(station)
   network = grow.grow(station, grid)
   branches = Branches.of(network, station)
+  var cuts = List<Cut>()
+  for fork in 0..network.stops.size { cuts += branches.cuts_at(fork) }
+  (grid, network, cuts)
+}
+
+test "each replacement route takes the least new tray, and then the fewest fittings" (seed: u64) {
+  station = random_site(seed, max_points: 25)
+  (grid, network, cuts) = grown_with_cuts(station)
   var searches = Searches.new(grid)
   var arms = Arms.of(station, grid, network)
-  for fork in 0..network.stops.size {
-    for cut in branches.cuts_at(fork) {
-      routes = searches.rejoin(grid, edit arms, network, cut) else continue
-      kept = units_left_by(cut, network)
-      all_laid = routes.flat_map(route => units_along(route, grid))
-      for route in routes {
-        others = Set.of(all_laid).difference(Set.of(units_along(route, grid))).keys()
-        expect is_best(route, station, grid, kept + others)
-      }
+  for cut in cuts {
+    routes = searches.rejoin(grid, edit arms, network, cut) else continue
+    kept = units_left_by(cut, network)
+    all_laid = routes.flat_map(route => units_along(route, grid))
+    for route in routes {
+      others = Set.of(all_laid).difference(Set.of(units_along(route, grid))).keys()
+      expect is_best(route, station, grid, kept + others)
     }
   }
 }
 
 test "the survey misses nothing that a search from all of each side finds" (seed: u64) {
   station = each(random_site(seed, max_points: 25), model.wide_site(seed, max_points: 25))
-  grid = Grid.new(station)
-  network = grow.grow(station, grid)
-  branches = Branches.of(network, station)
+  (grid, network, cuts) = grown_with_cuts(station)
   var searches = Searches.new(grid)
-  for fork in 0..network.stops.size {
-    for cut in branches.cuts_at(fork) {
-      var arms = Arms.of(station, grid, network)
-      for piece in network.new_pieces(cut.pieces.map(at => network.stops[at])) {
-        arms.take_up(grid, piece)
-      }
+  for cut in cuts {
+    var arms = Arms.of(station, grid, network)
+    for piece in network.new_pieces(cut.pieces.map(at => network.stops[at])) {
+      arms.take_up(grid, piece)
+    }
 
-      remains = Remains.of(grid, arms, network, cut)
+    remains = Remains.of(grid, arms, network, cut)
 
-      // The cut's own branches are within the second limit, so there's always something to find.
-      for limit in [cut.new_length(network) - 1, cut.new_length(network)] {
-        best = searches.best_joining(remains, remains.stops_on(:largest), limit)
-        landings = searches.survey.landings(remains, limit)
-        expect (landings is none) == (best is none)
-        expect searches.best_joining(remains, landings else [], limit)?.cost == best?.cost
-        expect best is not none or limit < cut.new_length(network)
-      }
+    // The cut's own branches are within the second limit, so there's always something to find.
+    for limit in [cut.new_length(network) - 1, cut.new_length(network)] {
+      best = searches.best_joining(remains, remains.stops_on(:largest), limit)
+      landings = searches.survey.landings(remains, limit)
+      expect (landings is none) == (best is none)
+      expect searches.best_joining(remains, landings else [], limit)?.cost == best?.cost
+      expect best is not none or limit < cut.new_length(network)
     }
   }
 }
