@@ -16,12 +16,18 @@ pub spec fn pieces_of(length: Int, batches: [Batch]) -> Int {
   batches.sum(batch => if batch.length == length { batch.count } else { 0 })
 }
 
-// The straight pieces on hand: one batch for each length that there is, shortest first.
+// The straight pieces on hand.
 pub type Rack {
   pub readonly batches: List<Batch>,
   pub readonly length: i128,  // The tray in all. Ten million lines of stock would overflow an Int.
 }
   claim @length == tray_in(@batches)
+
+  // There's one batch for each length that there is, shortest first.
+  claim every batch in @batches { batch.count > 0 }
+  claim every later in 0..@batches.size {
+    every at in 0..later { @batches[at].length < @batches[later].length }
+  }
 
 pub fn Rack.of(batches: [Batch]) -> Rack {
   claim every length: Int {
@@ -44,6 +50,9 @@ pub fn Rack.of(batches: [Batch]) -> Rack {
 
 // Returns the position of the shortest pieces that are at least this long, or else the list's size.
 pub fn Rack.place_for(self, length: Int) -> Size {
+  claim result <= @batches.size
+  claim every at, batch in @batches { (batch.length >= length) == (at >= result) }
+
   @batches.partition_point(batch => batch.length < length)
 }
 
