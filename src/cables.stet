@@ -132,91 +132,86 @@ fn pull_onto(take network: Network, site: Site, grid: Grid, proposal: Proposal) 
     }
   }
 
-  arrivals = shortest_routes(grid, grid.node_at(site.panel), proposal)
-  prove is_in(grid.node_for(site.panel), arrivals.keys())
+  hops = shortest_routes(grid, grid.node_at(site.panel), proposal)
+  prove is_in(grid.node_for(site.panel), hops.keys())
   for at, point in site.points {
     invariant every done in site.points[..at] {
-      if is_in(grid.node_for(done.spot), arrivals.keys()) { network.reaches(done.spot) }
+      if is_in(grid.node_for(done.spot), hops.keys()) { network.reaches(done.spot) }
     }
 
     invariant is_laid_on(network, site, grid) and (old network).stops.is_prefix_of(network.stops)
 
     node = grid.node_at(point.spot)
-    if arrivals.has(node) {
-      add_cable(edit network, proof_only(site), grid, arrivals, node)
-    }
+    if hops.has(node) { add_cable(edit network, proof_only(site), grid, hops, node) }
   }
 
   network
 }
 
 // The last step of a route from the panel.
-type Arrival { from: Node, to: Node, is_new: Bool, cable: Int }
+type Hop { from: Node, to: Node, is_new: Bool, cable: Int }
 
-// It's a step on the grid, unless it's the first arrival, which goes from the panel to the panel.
-spec fn is_step(arrival: Arrival, grid: Grid) -> Bool {
-  arrival.from == arrival.to or any direction: Direction {
-    arrival.to == grid.neighbor(arrival.from, direction)
-      and grid.passage(arrival.from, direction)
-        == if arrival.is_new { :open } else { :existing_tray }
+// It's a step on the grid, unless it's the first hop, which goes from the panel to the panel.
+spec fn is_step(hop: Hop, grid: Grid) -> Bool {
+  hop.from == hop.to or any direction: Direction {
+    hop.to == grid.neighbor(hop.from, direction)
+      and grid.passage(hop.from, direction) == if hop.is_new { :open } else { :existing_tray }
   }
 }
 
-fn is_shorter(a: Arrival, b: Arrival) -> Bool { a.cable < b.cable }
+fn is_shorter(a: Hop, b: Hop) -> Bool { a.cable < b.cable }
 
-spec fn is_found(node: Int, arrivals: Map<Node, Arrival>, queue: Heap<Arrival>) -> Bool {
-  is_in(node, arrivals.keys()) or any waiting in queue.items() { waiting.to == node }
+spec fn is_found(node: Int, hops: Map<Node, Hop>, queue: Heap<Hop>) -> Bool {
+  is_in(node, hops.keys()) or any waiting in queue.items() { waiting.to == node }
 }
 
-fn shortest_routes(grid: Grid, panel: Node, proposal: Proposal) -> Map<Node, Arrival> {
+fn shortest_routes(grid: Grid, panel: Node, proposal: Proposal) -> Map<Node, Hop> {
   claim result.has(panel) and proposal.stays_in(grid, result.keys())
-  claim every node, arrival in result { arrival.to == node and is_step(arrival, grid) }
+  claim every node, hop in result { hop.to == node and is_step(hop, grid) }
 
-  var arrivals = Map<Node, Arrival>(), queue = Heap<Arrival>()
-  queue.push(Arrival { from: panel, to: panel, is_new: false, cable: 0 }, is_shorter)
-  while queue.pop(is_shorter) is some(arrival) {
-    invariant is_found(panel, arrivals, queue)
-    invariant every node, _ in arrivals {
+  var hops = Map<Node, Hop>(), queue = Heap<Hop>()
+  queue.push(Hop { from: panel, to: panel, is_new: false, cable: 0 }, is_shorter)
+  while queue.pop(is_shorter) is some(hop) {
+    invariant is_found(panel, hops, queue)
+    invariant every node, _ in hops {
       every direction: Direction {
         if proposal.has_tray(grid, node, direction) {
-          is_found(grid.neighbor(node, direction), arrivals, queue)
+          is_found(grid.neighbor(node, direction), hops, queue)
         }
       }
     }
 
     invariant every waiting in queue.items() {
-      waiting.from == waiting.to or arrivals.has(waiting.from)
+      waiting.from == waiting.to or hops.has(waiting.from)
     }
 
-    invariant every node, done in arrivals { done.to == node and is_step(done, grid) }
+    invariant every node, done in hops { done.to == node and is_step(done, grid) }
     invariant every waiting in queue.items() { is_step(waiting, grid) }
 
-    here = arrival.to
-    if arrivals.has(here) { continue }
-    arrivals[here] = arrival
+    here = hop.to
+    if hops.has(here) { continue }
+    hops[here] = hop
     spec queued = queue.items()
     for at, direction in Direction.all {
-      invariant every waiting in queued { is_found(waiting.to, arrivals, queue) }
+      invariant every waiting in queued { is_found(waiting.to, hops, queue) }
       invariant every done in Direction.all[..at] {
-        if proposal.has_tray(grid, here, done) {
-          is_found(grid.neighbor(here, done), arrivals, queue)
-        }
+        if proposal.has_tray(grid, here, done) { is_found(grid.neighbor(here, done), hops, queue) }
       }
 
       invariant every waiting in queue.items() {
-        waiting.from == waiting.to or arrivals.has(waiting.from)
+        waiting.from == waiting.to or hops.has(waiting.from)
       }
 
       invariant every waiting in queue.items() { is_step(waiting, grid) }
 
       step = grid.step(here, direction) else continue
-      if step.to == arrival.from or (step.is_new and not proposal.has(here, step.to)) { continue }
-      cable = arrival.cable + step.length
-      queue.push(Arrival { from: here, to: step.to, is_new: step.is_new, cable }, is_shorter)
+      if step.to == hop.from or (step.is_new and not proposal.has(here, step.to)) { continue }
+      cable = hop.cable + step.length
+      queue.push(Hop { from: here, to: step.to, is_new: step.is_new, cable }, is_shorter)
     }
   }
 
-  arrivals
+  hops
 }
 
 // Follows a route back until it meets the network, and adds that part of it.
@@ -224,16 +219,16 @@ fn add_cable(
   edit network: Network,
   site: ProofOnly<Site>,
   grid: Grid,
-  arrivals: Map<Node, Arrival>,
+  hops: Map<Node, Hop>,
   end: Node,
 ) {
   proved require grid.fits(site) and is_laid_on(network, site, grid)
-  proved require every to, arrival in arrivals { arrival.to == to and is_step(arrival, grid) }
+  proved require every to, hop in hops { hop.to == to and is_step(hop, grid) }
   claim is_laid_on(network, site, grid)
   claim network.reaches(grid.spot_of(end))
   claim (old network).stops.is_prefix_of(network.stops)
 
-  var missing = List<Arrival>(), node = end
+  var missing = List<Hop>(), node = end
   while network.find(grid.spot(node)) is none {
     invariant end == if missing.is_empty() { node } else { missing[0].to }
     invariant every at, step in missing {
@@ -241,18 +236,18 @@ fn add_cable(
         and step.from == if at + 1 < missing.size { missing[at + 1].to } else { node }
     }
 
-    arrival = arrivals.get(node) else panic("every route leads back to the panel")
-    missing.push(arrival)
-    node = arrival.from
+    hop = hops.get(node) else panic("every route leads back to the panel")
+    missing.push(hop)
+    node = hop.from
   }
 
   var stop = network.find(grid.spot(node)) else panic("the loop ended on the network")
-  for at, arrival in reverse missing {
+  for at, hop in reverse missing {
     invariant is_laid_on(network, site, grid) and (old network).stops.is_prefix_of(network.stops)
     invariant network.stops[stop].spot
       == grid.spot_of(if at < missing.size { missing[at].to } else { node })
 
-    proof arrival_is_allowed(arrival, site, grid)
-    stop = network.extend(stop, grid.spot(arrival.to), arrival.is_new)
+    proof hop_is_allowed(hop, site, grid)
+    stop = network.extend(stop, grid.spot(hop.to), hop.is_new)
   }
 }

@@ -1,20 +1,20 @@
 // A search that finds only how much new tray it takes to get to each node. It keeps no routes, and
 // so it's several times as fast as the one in search.stet.
+import ./cost { unreached }
 import ./geometry { Direction }
 import ./grid { Grid, Node }
-
-const unreached = Int.max_value()
 
 // A heap would take most of the time, so a flood spreads in bands, and within each in any order. A
 // node is visited again if a shorter way turns up. The number of bands changes only the speed.
 const band_count = 32
 
-pub data Visit { node: Node, new_length: Int }
+// A node that a flood has got to, and the new tray that it took.
+pub data Reach { node: Node, new_length: Int }
 
 pub type Flood {
   new_lengths: List<Int>,
   pub readonly reached: List<Node> = [],
-  waiting: List<Visit> = [],
+  waiting: List<Reach> = [],
 }
 
 pub fn Flood.new(grid: Grid) -> Flood {
@@ -28,43 +28,48 @@ pub fn Flood.clear(edit self) {
 }
 
 pub fn Flood.start_at(edit self, node: Node, new_length: Int) {
-  visit = Visit { node, new_length }
-  if @shorten(visit) { @waiting.push(visit) }
+  reach = Reach { node, new_length }
+  if @shorten(reach) { @waiting.push(reach) }
 }
 
 // Returns whether it's the shortest way to its node so far.
-inline fn Flood.shorten(edit self, visit: Visit) -> Bool {
-  known = @new_lengths[visit.node]
-  if visit.new_length >= known { return false }
-  if known == unreached { @reached.push(visit.node) }
-  @new_lengths[visit.node] = visit.new_length
+inline fn Flood.shorten(edit self, reach: Reach) -> Bool {
+  known = @new_lengths[reach.node]
+  if reach.new_length >= known { return false }
+  if known == unreached { @reached.push(reach.node) }
+  @new_lengths[reach.node] = reach.new_length
   true
 }
 
 // Returns all the nearest goals, if they're within the limit. Another call goes on from there.
-pub fn Flood.spread(edit self, grid: Grid, limit: Int, is_goal: fn(Visit) -> Bool) -> List<Visit> {
-  var goals = List<Visit>(), band = List<Visit>(), range = limit
-  while @waiting.min_by(visit => visit.new_length)?.new_length is some(least) and least <= range {
+pub fn Flood.run_to_nearest(
+  edit self,
+  grid: Grid,
+  limit: Int,
+  is_goal: fn(Reach) -> Bool,
+) -> List<Reach> {
+  var goals = List<Reach>(), band = List<Reach>(), range = limit
+  while @waiting.min_by(reach => reach.new_length)?.new_length is some(least) and least <= range {
     edge = min(least + limit / band_count, range)
     band.clear()
-    for visit in @waiting {
-      if visit.new_length <= edge { band.push(visit) }
+    for reach in @waiting {
+      if reach.new_length <= edge { band.push(reach) }
     }
 
-    @waiting.retain(visit => visit.new_length > edge)
+    @waiting.retain(reach => reach.new_length > edge)
     var done = 0
     while done < band.size {
-      visit = band[done]
+      reach = band[done]
       done += 1
-      if visit.new_length > @new_lengths[visit.node] { continue }
-      if is_goal(visit) {
-        goals.push(visit)
-        range = min(range, visit.new_length)
+      if reach.new_length > @new_lengths[reach.node] { continue }
+      if is_goal(reach) {
+        goals.push(reach)
+        range = min(range, reach.new_length)
       }
 
       for direction in Direction.all {
-        step = grid.step(visit.node, direction) else continue
-        next = Visit { node: step.to, new_length: visit.new_length + step.new_length() }
+        step = grid.step(reach.node, direction) else continue
+        next = Reach { node: step.to, new_length: reach.new_length + step.new_length() }
         if not @shorten(next) { continue }
         if next.new_length <= edge { band.push(next) } else { @waiting.push(next) }
       }

@@ -101,7 +101,7 @@ fn start_all(edit search: Search, starts: [Start]) {
 spec fn has_missed_nothing(search: Search, grid: Grid, waiting: Set<Node>, found: [Node]) -> Bool {
   every node: Node {
     if search.has_visited(node) {
-      search.has_spread(grid, node) and (found.has(node) or not waiting.has(node))
+      search.has_expanded(grid, node) and (found.has(node) or not waiting.has(node))
     }
   }
 }
@@ -129,8 +129,8 @@ fn find_nearest(
   }
 
   var limit = found.filter_map(node => search.new_length_to(node)).min()
-  while search.next_visit(limit else Int.max_value()) is some(node) {
-    search.spread(grid, arms, node)
+  while search.next_visit(limit) is some(node) {
+    search.expand(grid, arms, node)
     if waiting.has(node) {
       _ = found.push_unique(node)
       limit = search.new_length_to(node)

@@ -2,10 +2,11 @@
 // either two links to one side from the others, or three routes that meet at a new junction.
 import ./arms { Arms }
 import ./branches { Cut }
+import ./cost { Cost }
 import ./grid { Grid, Node }
 import ./network { Network }
 import ./remains { Contact, Remains, Side, other_sides }
-import ./search { Cost, End, Route, Search, cost_of }
+import ./search { End, Route, Search, cost_of }
 import ./survey { Survey }
 
 // A route from a side.
@@ -59,7 +60,7 @@ fn Searches.best_joining(edit self, remains: Remains, landings: [Size], limit: I
   var contacts = List<Contact>()
   for side in Side.all {
     stops = if side == :largest { landings } else { remains.stops_on(side) }
-    contacts += nearest_links(edit @from(side), remains, side, stops, limit)
+    contacts += search_from_side(edit @from(side), remains, side, stops, limit)
   }
 
   best = try (@links(remains, contacts) + @junctions(remains.arms)).min_by(joining => joining.cost)
@@ -68,7 +69,7 @@ fn Searches.best_joining(edit self, remains: Remains, landings: [Size], limit: I
 
 // Searches from some stops on a side. Returns all the nearest on other sides, if they're within the
 // limit.
-fn nearest_links(
+fn search_from_side(
   edit search: Search,
   remains: Remains,
   from: Side,
@@ -86,7 +87,7 @@ fn nearest_links(
     if remains.contact_at(node, from, new_length) is some(contact) {
       contacts.push(contact)
     } else {
-      search.spread(remains.grid, remains.arms, node)
+      search.expand(remains.grid, remains.arms, node)
     }
   }
 

@@ -1,21 +1,10 @@
 // Dijkstra's search for the routes that need the least new tray, then the fewest fittings, and then
-// the least cable. Its caller drives it, and so decides where it starts, how far it spreads and
+// the least cable. Its caller drives it, and so decides where it starts, how far it goes and
 // when it stops.
 import ./arms { Arms, Joint, Shape, arm }
+import ./cost { Cost, unreached }
 import ./geometry { Direction }
 import ./grid { Grid, Node }
-
-pub data Cost { new_length: Int = 0, fittings: Int = 0, cable: Int = 0 }
-
-pub Cost is Ordered
-
-pub fn Cost.plus(self, other: Cost) -> Cost {
-  Cost {
-    new_length: @new_length + other.new_length,
-    fittings: @fittings + other.fittings,
-    cable: @cable + other.cable,
-  }
-}
 
 // How a route gets to a node. It leaves out the fittings there, which depend on where it goes next.
 pub type Arrival {
@@ -35,8 +24,6 @@ fn Arrival.rank(self) -> (u32, Int, Shape) { (@fittings, @cable, @arm()) }
 fn Arrival.leaving(self, joint: Joint, onward: Shape) -> (Int, Int) {
   (@fittings + joint.fittings_added(@arm() | onward), @cable)
 }
-
-const unreached = Int.max_value()
 
 // What's known of the routes to a node.
 type Label {
@@ -101,7 +88,7 @@ spec fn Search.has_stepped(self, grid: Grid, node: Int, direction: Direction) ->
 }
 
 // Every node that's one step away has been reached.
-pub spec fn Search.has_spread(self, grid: Grid, node: Int) -> Bool {
+pub spec fn Search.has_expanded(self, grid: Grid, node: Int) -> Bool {
   every direction: Direction { @has_stepped(grid, node, direction) }
 }
 
@@ -180,18 +167,19 @@ fn Search.enqueue(edit self, node: Node, cost: Cost) {
 
 // Returns the nearest node that's waiting for a visit, unless it needs more new tray than the
 // limit. Once there's none, the routes within the limit are the best there are.
-pub fn Search.next_visit(edit self, limit: Int = unreached) -> Node? {
+pub fn Search.next_visit(edit self, limit: Int? = none) -> Node? {
   claim every node: Node { @has_reached(node) == (old self).has_reached(node) }
   claim every node: Node { @starts_at(node) == (old self).starts_at(node) }
   claim every node: Node {
     if @has_visited(node) { (old self).has_visited(node) or result == node }
   }
 
-  claim if result is none and limit == unreached {
+  claim if result is none and limit is none {
     every node: Node { @has_visited(node) == @has_reached(node) }
   }
 
-  while @queue.peek() is some(visit) and visit.cost.new_length <= limit {
+  while @queue.peek() is some(visit) {
+    if limit is some(most) and visit.cost.new_length > most { break }
     node = visit.node
     @queue.pop(is_sooner)
     if replace(edit @labels[node].is_queued, false) { return node }
@@ -201,8 +189,8 @@ pub fn Search.next_visit(edit self, limit: Int = unreached) -> Node? {
 }
 
 // Lets routes go on from a node that `next_visit` returned.
-pub fn Search.spread(edit self, grid: Grid, arms: Arms, node: Node) {
-  claim @has_only_grown(old self) and @has_spread(grid, node)
+pub fn Search.expand(edit self, grid: Grid, arms: Arms, node: Node) {
+  claim @has_only_grown(old self) and @has_expanded(grid, node)
   claim every other: Node {
     if @starts_at(other) { (old self).starts_at(other) }
   }

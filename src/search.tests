@@ -4,7 +4,7 @@ import ./site
 fn searched_from(start: Node, grid: Grid, arms: Arms) -> Search {
   var search = Search.new(grid)
   search.start_at(start, cable: 0)
-  while search.next_visit() is some(node) { search.spread(grid, arms, node) }
+  while search.next_visit() is some(node) { search.expand(grid, arms, node) }
   search
 }
 

@@ -22,30 +22,30 @@ pub fn Survey.new(grid: Grid) -> Survey {
 // Returns none if the sides can't be joined within the limit. Otherwise it returns some stops on
 // the largest side, which include all those at which the least new tray could join it.
 pub fn Survey.landings(edit self, remains: Remains, limit: Int) -> List<Size>? {
-  var links = nearest_links(edit @from_smallest, remains, :smallest, limit)
-  first = try links.first()
+  var contacts = flood_from_side(edit @from_smallest, remains, :smallest, limit)
+  first = try contacts.first()
   rest = limit - first.new_length
-  links += nearest_links(edit @from_middle, remains, :middle, rest)
+  contacts += flood_from_side(edit @from_middle, remains, :middle, rest)
 
   // If those two are nearest to each other, the second link may come from either.
-  if links.all(link => link.to != :largest) {
-    links += spread(edit @from_smallest, remains, from: :smallest, to: [:largest], rest)
-    links += spread(edit @from_middle, remains, from: :middle, to: [:largest], rest)
+  if contacts.all(contact => contact.to != :largest) {
+    contacts += flood_onward(edit @from_smallest, remains, from: :smallest, to: [:largest], rest)
+    contacts += flood_onward(edit @from_middle, remains, from: :middle, to: [:largest], rest)
   }
 
   third_side: Side = if first.to == :middle { :largest } else { :middle }
-  second = links
-    .filter(link => [link.from, link.to].has(third_side) and link.new_length <= rest)
-    .min_by(link => link.new_length)
+  second = contacts
+    .filter(contact => [contact.from, contact.to].has(third_side) and contact.new_length <= rest)
+    .min_by(contact => contact.new_length)
 
   // A junction that only ties with two links may still need fewer fittings.
-  by_junction = @spread_from_junctions(remains, first.new_length + (second?.new_length else rest))
+  by_junction = @flood_from_junctions(remains, first.new_length + (second?.new_length else rest))
   if second is none and by_junction.is_empty() { return none }
-  (links + by_junction).filter(contact => contact.to == :largest).map(contact => contact.stop)
+  (contacts + by_junction).filter(contact => contact.to == :largest).map(contact => contact.stop)
 }
 
 // Goes on to the largest side from every node at which the other two floods meet.
-fn Survey.spread_from_junctions(edit self, remains: Remains, limit: Int) -> List<Contact> {
+fn Survey.flood_from_junctions(edit self, remains: Remains, limit: Int) -> List<Contact> {
   @from_junctions.clear()
   for node in @from_smallest.reached {
     if @from_smallest.new_length_to(node) is some(first)
@@ -55,26 +55,28 @@ fn Survey.spread_from_junctions(edit self, remains: Remains, limit: Int) -> List
     }
   }
 
-  spread(edit @from_junctions, remains, from: :middle, to: [:largest], limit)
+  flood_onward(edit @from_junctions, remains, from: :middle, to: [:largest], limit)
 }
 
-fn nearest_links(edit flood: Flood, remains: Remains, from: Side, limit: Int) -> List<Contact> {
+// Starts a flood again from all of a side, and returns its nearest contacts within the limit.
+fn flood_from_side(edit flood: Flood, remains: Remains, from: Side, limit: Int) -> List<Contact> {
   flood.clear()
   for stop in remains.stops_on(from) { flood.start_at(remains.node_of(stop), 0) }
-  spread(edit flood, remains, from, to: other_sides(from), limit)
+  flood_onward(edit flood, remains, from, to: other_sides(from), limit)
 }
 
-// Returns all the nearest stops on some sides, if they're within the limit.
-fn spread(
+// Lets a flood go on from where it is, and returns all its nearest contacts with some sides, if
+// they're within the limit.
+fn flood_onward(
   edit flood: Flood,
   remains: Remains,
   from: Side,
   to: [Side],
   limit: Int,
 ) -> List<Contact> {
-  nearest = flood.spread(remains.grid, limit, visit => {
-    remains.contact_at(visit.node, from, visit.new_length) is some(contact) and to.has(contact.to)
+  nearest = flood.run_to_nearest(remains.grid, limit, reach => {
+    remains.contact_at(reach.node, from, reach.new_length) is some(contact) and to.has(contact.to)
   })
 
-  nearest.filter_map(visit => remains.contact_at(visit.node, from, visit.new_length))
+  nearest.filter_map(reach => remains.contact_at(reach.node, from, reach.new_length))
 }

@@ -1,26 +1,18 @@
 // What follows from how a network is laid on the grid.
 part of cables
 
-proof fn arrival_is_allowed(arrival: Arrival, site: Site, grid: Grid) {
-  require grid.fits(site) and is_step(arrival, grid)
-  claim arrival.from == arrival.to
-    or grid.allows(
-      site,
-      run_between(grid.spot_of(arrival.to), grid.spot_of(arrival.from)),
-      arrival.is_new,
-    )
+proof fn hop_is_allowed(hop: Hop, site: Site, grid: Grid) {
+  require grid.fits(site) and is_step(hop, grid)
+  claim hop.from == hop.to
+    or grid.allows(site, run_between(grid.spot_of(hop.to), grid.spot_of(hop.from)), hop.is_new)
 
   prove every direction: Direction {
-    passage = grid.passage(arrival.from, direction)
-    if arrival.to == grid.neighbor(arrival.from, direction) and passage is not :blocked {
-      grid.allows(
-        site,
-        run_between(grid.spot_of(arrival.to), grid.spot_of(arrival.from)),
-        passage is :open,
-      )
+    passage = grid.passage(hop.from, direction)
+    if hop.to == grid.neighbor(hop.from, direction) and passage is not :blocked {
+      grid.allows(site, run_between(grid.spot_of(hop.to), grid.spot_of(hop.from)), passage is :open)
     }
   } by {
-    step_is_allowed(grid, site, arrival.from, direction)
+    step_is_allowed(grid, site, hop.from, direction)
   }
 }
 
