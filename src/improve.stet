@@ -3,6 +3,26 @@
 // Replacing one branch at a time gets stuck as soon as a run has turned the wrong corner for its
 // neighbor to share it. So the branches that meet at a fork are cut out together, and what remains
 // is joined again in the best way there is. That covers replacing just one of them, too.
+//
+// Each cut goes through these steps:
+// 1. branches.stet lists the cuts at a fork. A cut is two or three branches, without which the
+//    network falls into three sides.
+// 2. rejoin.stet takes up the cut's new tray, and runs the next two steps. remains.stet tells both
+//    of them which side each stop is on.
+// 3. survey.stet asks whether less new tray could join the sides, and most cuts end here. It uses
+//    flood.stet, which is quick because it finds only lengths.
+// 4. rejoin.stet finds the best joining. It uses search.stet, which also counts fittings and cable,
+//    and keeps the routes.
+// 5. This module pulls the cables again, and accepts the network if it has less new tray.
+//
+// Those modules share these terms:
+// - A contact is a stop at which a flood or a search from one side meets another. It says where,
+//   and for how much new tray, but not by which route.
+// - A landing is the stop of a contact that the survey made with the largest side. The search from
+//   that side starts only at the landings, which spares it most of the network.
+// - A leg is one route from a side. It ends on another side, or at a junction with other legs.
+// - A link is a leg that ends at a contact, and so joins two sides by itself.
+// - A joining connects all three sides, by two links or by three legs that meet at a junction.
 import ./arms { Arms }
 import ./branches { Branches, Cut }
 import ./cables { Proposal, is_laid_on }

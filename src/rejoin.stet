@@ -1,5 +1,6 @@
 // Joins the three sides of a cut with the least new tray, and then the fewest fittings. That takes
-// either two links to one side from the others, or three routes that meet at a new junction.
+// either two links to one side from the others, or three legs that meet at a new junction.
+// improve.stet explains the terms.
 import ./arms { Arms }
 import ./branches { Cut }
 import ./cost { Cost }
@@ -12,6 +13,10 @@ import ./survey { Survey }
 // A route from a side.
 type Leg { from: Side, end: End }
 
+// A leg that ends on another side.
+type Link { leg: Leg, cost: Cost }
+
+// Legs that connect all three sides.
 type Joining { legs: List<Leg>, cost: Cost }
 
 fn Joining.of(take legs: List<Leg>, arms: Arms) -> Joining {
@@ -26,7 +31,7 @@ pub type Searches {
 
 pub fn Searches.new(grid: Grid) -> Searches { Searches { survey: Survey.new(grid) } }
 
-fn Searches.from(self, side: Side) -> edit Search { @by_side[Int(side)] }
+fn Searches.of_side(self, side: Side) -> edit Search { @by_side[Int(side)] }
 
 // Returns none unless the routes need less new tray than the cut removes. The arms are those of the
 // existing tray and the whole network, and are left as they were.
@@ -49,21 +54,22 @@ pub fn Searches.rejoin(
 fn Searches.join_sides(edit self, remains: Remains, limit: Int) -> List<Route>? {
   landings = try @survey.landings(remains, limit)
   best = @best_joining(remains, landings, limit) else panic("the survey found a way")
-  best.legs.map(leg => @from(leg.from).route_to(remains.grid, remains.arms, leg.end))
+  best.legs.map(leg => @of_side(leg.from).route_to(remains.grid, remains.arms, leg.end))
 }
 
-// The route from the largest side starts at one of the landings.
+// The leg from the largest side starts at one of the landings.
 fn Searches.best_joining(edit self, remains: Remains, landings: [Size], limit: Int) -> Joining? {
   if @by_side.is_empty() { @by_side = Side.all.map(_ => Search.new(remains.grid)) }
 
-  // No side's route needs more new tray than its nearest link, since that could take its place.
+  // No side's leg needs more new tray than its nearest link, since that could take its place.
   var contacts = List<Contact>()
   for side in Side.all {
     stops = if side == :largest { landings } else { remains.stops_on(side) }
-    contacts += search_from_side(edit @from(side), remains, side, stops, limit)
+    contacts += search_from_side(edit @of_side(side), remains, side, stops, limit)
   }
 
-  best = try (@links(remains, contacts) + @junctions(remains.arms)).min_by(joining => joining.cost)
+  joinings = @joinings_by_links(remains, contacts) + @joinings_at_junctions(remains.arms)
+  best = try joinings.min_by(joining => joining.cost)
   if best.cost.new_length <= limit { best } else { none }
 }
 
@@ -95,19 +101,18 @@ fn search_from_side(
 }
 
 fn Searches.legs_to(self, node: Node, from: Side) -> List<Leg> {
-  @from(from).ends_at(node).map(end => Leg { from, end })
+  @of_side(from).ends_at(node).map(end => Leg { from, end })
 }
 
 // The best ways to link two sides to different stops on the third.
-fn Searches.links(self, remains: Remains, contacts: [Contact]) -> List<Joining> {
+fn Searches.joinings_by_links(self, remains: Remains, contacts: [Contact]) -> List<Joining> {
   var joinings = List<Joining>()
   for hub in Side.all {
     [one, other] = other_sides(hub)
     seconds = @links_to(remains, contacts, hub, from: other)
     for first in @links_to(remains, contacts, hub, from: one) {
-      second =
-        seconds.first_where(link => link.legs[0].end.node != first.legs[0].end.node) else continue
-      joinings.push(Joining { legs: first.legs + second.legs, cost: first.cost.plus(second.cost) })
+      second = seconds.first_where(link => link.leg.end.node != first.leg.end.node) else continue
+      joinings.push(Joining { legs: [first.leg, second.leg], cost: first.cost.plus(second.cost) })
     }
   }
 
@@ -121,11 +126,11 @@ fn Searches.links_to(
   contacts: [Contact],
   hub: Side,
   from: Side,
-) -> List<Joining> {
-  var links = List<Joining>()
+) -> List<Link> {
+  var links = List<Link>()
   for contact in contacts.filter(contact => contact.from == from and contact.to == hub) {
     for leg in @legs_to(remains.node_of(contact.stop), from) {
-      var link = Joining.of([leg], remains.arms)
+      var link = Link { leg, cost: cost_of([leg.end], remains.arms) }
       link.cost.cable += remains.cable_to(hub, contact.stop)
       links.push(link)
     }
@@ -134,12 +139,14 @@ fn Searches.links_to(
   links.sorted_by(link => link.cost)
 }
 
-// The shortest ways for a route from each side to meet at one node, which may be on one of them.
-fn Searches.junctions(self, arms: Arms) -> List<Joining> {
+// The shortest ways for a leg from each side to meet at one node, which may be on one of them.
+fn Searches.joinings_at_junctions(self, arms: Arms) -> List<Joining> {
   least =
-    @from(:smallest).reached.filter_map(node => @new_length_through(node)).min() else return []
+    @of_side(:smallest).reached.filter_map(node => @new_length_through(node)).min() else return []
   var joinings = List<Joining>()
-  for node in @from(:smallest).reached.filter(node => @new_length_through(node) == least).sorted() {
+  for node in @of_side(:smallest).reached
+      .filter(node => @new_length_through(node) == least)
+      .sorted() {
     for first in @legs_to(node, from: :smallest) {
       for second in @legs_to(node, from: :middle) {
         for third in @legs_to(node, from: :largest) {

@@ -1,4 +1,4 @@
-// What's left of a network once a cut has been taken up.
+// What's left of a network once a cut has been taken up. improve.stet explains the terms.
 import ./arms { Arms }
 import ./branches { Cut }
 import ./grid { Grid, Node }
@@ -12,7 +12,7 @@ pub table other_sides(side: Side) -> [Side; 2] {
   :largest  => [:smallest, :middle]
 }
 
-// A stop at which a search from one side met another side.
+// A stop at which a flood or a search from one side met another side.
 pub data Contact { from: Side, to: Side, stop: Size, new_length: Int }
 
 pub type Remains {

@@ -1,9 +1,9 @@
 // Finds out quickly whether the sides of a cut can be joined with less new tray. Most can't, so
-// this is where planning spends its time.
+// this is where planning spends its time. improve.stet explains the terms.
 //
-// No side's route needs more new tray than its nearest link, since that could take its place. So
+// No side's leg needs more new tray than its nearest link, since that could take its place. So
 // the floods needn't go far. None starts from the largest side, which is usually most of the
-// network.
+// network. rejoin.tests checks these shortcuts against a full search, which uses no flood.
 import ./flood { Flood }
 import ./grid { Grid }
 import ./remains { Contact, Remains, Side, other_sides }
