@@ -1,60 +1,11 @@
 // Dijkstra's search for the routes that need the least new tray, then the fewest fittings, and then
 // the least cable. Its caller drives it, and so decides where it starts, how far it goes and
 // when it stops.
-import ./arms { Arms, Joint, Shape, arm }
+import ./arms { Arms, Shape, arm }
 import ./cost { Cost, unreached }
 import ./geometry { Direction }
 import ./grid { Grid, Node }
-
-// How a route gets to a node. It leaves out the fittings there, which depend on where it goes next.
-pub type Arrival {
-  back: Direction?,  // None where the route starts.
-  fittings: u32,
-  cable: Int,
-}
-
-pub fn Arrival.arm(self) -> Shape {
-  if @back is some(direction) { arm(direction) } else { 0 }
-}
-
-// The arm settles a tie, so that the order in which routes are found doesn't matter.
-fn Arrival.rank(self) -> (u32, Int, Shape) { (@fittings, @cable, @arm()) }
-
-// The fittings and the cable, once the route has left the node by some arms.
-fn Arrival.leaving(self, joint: Joint, onward: Shape) -> (Int, Int) {
-  (@fittings + joint.fittings_added(@arm() | onward), @cable)
-}
-
-// What's known of the routes to a node.
-type Label {
-  new_length: Int = unreached,
-  // The best that arrive with that length: by new tray along each axis, and last by no new tray.
-  // Two that arrive alike would need the same fittings here, whatever else joined them.
-  arrivals: [Arrival?; 3] = [none; 3],
-  is_queued: Bool = false,
-}
-
-const by_no_new_tray = 2
-
-spec fn Label.has(self, arrival: Arrival) -> Bool {
-  any slot in @arrivals { slot == arrival }
-}
-
-fn Label.best_arrival(self, joint: Joint, onward: Shape) -> Arrival {
-  claim @has(result)
-
-  var best: Arrival? = none
-  for slot in @arrivals {
-    arrival = slot else continue
-    if best is some(known) and known.leaving(joint, onward) < arrival.leaving(joint, onward) {
-      continue
-    }
-
-    best = arrival
-  }
-
-  best else panic("the node has been reached")
-}
+import ./labels { Approach, Arrival, Label, approach_by }
 
 type Visit { node: Node, cost: Cost }
 
@@ -129,12 +80,12 @@ pub fn Search.start_at(edit self, node: Node, cable: Int) {
     if @starts_at(other) { (old self).starts_at(other) or other == node }
   }
 
-  @offer(node, 0, by_no_new_tray, Arrival { back: none, fittings: 0, cable })
+  @offer(node, 0, :no_new_tray, Arrival { back: none, fittings: 0, cable })
   if not @labels[node].is_queued { @enqueue(node, Cost {}) }
 }
 
-// Keeps a route if it's better than any that arrives alike.
-fn Search.offer(edit self, node: Node, new_length: Int, slot: Int, arrival: Arrival) {
+// Keeps a route if it's better than any with the same approach.
+fn Search.offer(edit self, node: Node, new_length: Int, approach: Approach, arrival: Arrival) {
   // Otherwise the node would still count as unreached.
   require new_length < unreached
   claim @has_only_grown(old self) and @has_reached(node)
@@ -148,9 +99,8 @@ fn Search.offer(edit self, node: Node, new_length: Int, slot: Int, arrival: Arri
   if new_length > label.new_length { return }
   if label.new_length == unreached { @reached.push(node) }
   if new_length < label.new_length { label = Label { new_length } }
-  if label.arrivals[slot] is some(known) and known.rank() <= arrival.rank() { return }
-  label.arrivals[slot] = arrival
-  if slot == by_no_new_tray {
+  if not label.keep_if_best(approach, arrival) { return }
+  if approach == :no_new_tray {
     @enqueue(node, Cost { new_length, fittings: arrival.fittings, cable: arrival.cable })
   } else if not label.is_queued {
     // All the routes by new tray are known before its turn comes, so one visit serves them all.
@@ -209,8 +159,7 @@ pub fn Search.expand(edit self, grid: Grid, arms: Arms, node: Node) {
       cable: cable + step.length,
     }
 
-    slot = if step.is_new { Int(direction.axis) } else { by_no_new_tray }
-    @offer(step.to, new_length, slot, arrival)
+    @offer(step.to, new_length, approach_by(step.is_new, direction.axis), arrival)
   }
 }
 
