@@ -1,11 +1,13 @@
 // The first network, which grows from the panel a branch at a time.
 import ./arms { Arms }
 import ./cables { Proposal, is_laid_on }
+import ./ends { cheapest, cost_of }
 import ./geometry { Rect, Spot }
 import ./grid { Grid, Node, misses_no_way }
 import ./network { Network }
+import ./routes { trace_route }
 import ./rules { is_way }
-import ./search { Search, cost_of }
+import ./search { Search }
 import ./site { Site }
 
 // Each point that has a way from the panel is on the network.
@@ -46,8 +48,8 @@ pub fn grow(site: Site, grid: Grid) -> Network {
 
     find_nearest(edit search, grid, arms, waiting, edit found)
     if found.is_empty() { break }
-    end = search.best_end(grid, arms, found)
-    branch = search.route_to(grid, arms, end)
+    end = cheapest(found.flat_map(node => search.ends_at(node)), grid, arms)
+    branch = trace_route(search, grid, arms, end)
 
     // A search can only lower its costs. But an earlier branch may have raised this one's, as by
     // making a tee of the elbow that it starts from.

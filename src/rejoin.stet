@@ -4,10 +4,12 @@
 import ./arms { Arms }
 import ./branches { Cut }
 import ./cost { Cost }
+import ./ends { End, cost_of }
 import ./grid { Grid, Node }
 import ./network { Network }
 import ./remains { Contact, Remains, Side, other_sides }
-import ./search { End, Route, Search, cost_of }
+import ./routes { Route, trace_route }
+import ./search { Search }
 import ./survey { Survey }
 
 // A route from a side.
@@ -54,7 +56,7 @@ pub fn Searches.rejoin(
 fn Searches.join_sides(edit self, remains: Remains, limit: Int) -> List<Route>? {
   landings = try @survey.landings(remains, limit)
   best = @best_joining(remains, landings, limit) else panic("the survey found a way")
-  best.legs.map(leg => @of_side(leg.from).route_to(remains.grid, remains.arms, leg.end))
+  best.legs.map(leg => trace_route(@of_side(leg.from), remains.grid, remains.arms, leg.end))
 }
 
 // The leg from the largest side starts at one of the landings.

@@ -1,8 +1,9 @@
 // Dijkstra's search for the routes that need the least new tray, then the fewest fittings, and then
-// the least cable. Its caller drives it, and so decides where it starts, how far it goes and
-// when it stops.
-import ./arms { Arms, Shape, arm }
+// the least cable. Its caller drives it, and so decides where it starts, how far it goes and when
+// it stops. Then ends.stet chooses among the routes that it found, and routes.stet traces one.
+import ./arms { Arms, Joint, Shape, arm }
 import ./cost { Cost, unreached }
+import ./ends { End }
 import ./geometry { Direction }
 import ./grid { Grid, Node }
 import ./labels { Approach, Arrival, Label, approach_by }
@@ -168,81 +169,21 @@ pub fn Search.new_length_to(self, node: Node) -> Int? {
   if @labels[node].new_length == unreached { none } else { @labels[node].new_length }
 }
 
-// Where a route ends, and how it gets there.
-pub data End { node: Node, new_length: Int, arrival: Arrival }
-
-// This leaves out the fittings at the end itself.
-pub fn End.cost(self) -> Cost {
-  Cost { new_length: @new_length, fittings: @arrival.fittings, cable: @arrival.cable }
-}
-
-// Any of the routes that cost the same would do. This order gives the answers in the owner's cases:
-// the longest last step, and then the one from the south or the west.
-fn End.tie_rank(self, grid: Grid) -> (Node, Int, Node) {
-  back = @arrival.back else return (@node, 0, @node)
-  step = grid.step(@node, back) else panic("the route came that way")
-  (@node, -step.length, step.to)
-}
-
-pub spec fn Search.has_end(self, end: End) -> Bool {
-  0 <= end.node < @labels.size and @labels[end.node].has(end.arrival)
+pub spec fn Search.has_arrival(self, node: Int, arrival: Arrival) -> Bool {
+  0 <= node < @labels.size and @labels[node].has(arrival)
 }
 
 // The routes to a node that could be the best, depending on what else is joined there.
 pub fn Search.ends_at(self, node: Node) -> List<End> {
-  claim every end in result { end.node == node and @has_end(end) }
+  claim every end in result { end.node == node and @has_arrival(node, end.arrival) }
 
   label = @labels[node]
   label.arrivals.filter_map(slot => End { node, new_length: label.new_length, arrival: try slot })
 }
 
-// The cheapest route to any of some nodes that have been reached.
-pub fn Search.best_end(self, grid: Grid, arms: Arms, nodes: [Node]) -> End {
-  claim @has_end(result)
+// How the best route gets to a node that has been reached, if it's to go on by some arms.
+pub fn Search.arrival_at(self, node: Node, joint: Joint, onward: Shape) -> Arrival {
+  claim @has_arrival(node, result)
 
-  ends = nodes.flat_map(node => @ends_at(node))
-  ends.min_by(end => (cost_of([end], arms), end.tie_rank(grid))) else panic("there's a route")
-}
-
-// What some routes cost together, with the fittings where they end.
-pub fn cost_of(ends: [End], arms: Arms) -> Cost {
-  var total = Cost {}
-  for at, end in ends {
-    var earlier: Shape = 0
-    for other in ends[..at] {
-      if other.node == end.node { earlier |= other.arrival.arm() }
-    }
-
-    joint = arms.at(end.node)
-    total = total.plus(end.cost())
-    total.fittings += joint.fittings_added(earlier | end.arrival.arm())
-      - joint.fittings_added(earlier)
-  }
-
-  total
-}
-
-// Its nodes go from its end back to its start. Its fittings are those that it adds to the arms as
-// they are now.
-pub data Route { nodes: List<Node>, fittings: Int }
-
-pub fn Search.route_to(self, grid: Grid, arms: Arms, end: End) -> Route {
-  claim result.nodes.first() == end.node and grid.leads_back(result.nodes)
-  claim if @has_end(end) { result.nodes.last() is some(start) and @starts_at(start) }
-
-  var node = end.node, arrival = end.arrival
-  var route = Route { nodes: [node], fittings: arms.at(node).fittings_added(arrival.arm()) }
-  while arrival.back is some(back) {
-    invariant route.nodes.first() == end.node
-      and route.nodes.last() == node
-      and grid.leads_back(route.nodes)
-
-    node = grid.step(node, back)?.to else panic("the route came that way")
-    onward = arm(back.opposite())
-    arrival = @labels[node].best_arrival(arms.at(node), onward)
-    route.nodes.push(node)
-    route.fittings += arms.at(node).fittings_added(arrival.arm() | onward)
-  }
-
-  route
+  @labels[node].best_arrival(joint, onward)
 }

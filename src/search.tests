@@ -1,7 +1,9 @@
+import ./ends { cost_of }
+import ./routes { trace_route }
 import ./site
 
 // Returns a search that has been everywhere that it can go.
-fn searched_from(start: Node, grid: Grid, arms: Arms) -> Search {
+pub fn searched_from(start: Node, grid: Grid, arms: Arms) -> Search {
   var search = Search.new(grid)
   search.start_at(start, cable: 0)
   while search.next_visit() is some(node) { search.expand(grid, arms, node) }
@@ -17,7 +19,7 @@ fn best_route(plan: Str) -> (Cost, Text)? {
   search = searched_from(grid.node_at(station.panel), grid, arms)
   ends = search.ends_at(grid.node_at(station.points[0].spot))
   best = try ends.min_by(end => cost_of([end], arms))
-  spots = search.route_to(grid, arms, best).nodes.map(node => "{grid.spot(node)}")
+  spots = trace_route(search, grid, arms, best).nodes.map(node => "{grid.spot(node)}")
   (cost_of([best], arms), spots.join(" "))
 }
 
