@@ -6,10 +6,11 @@ import cli
 import cores
 import io
 import system
+import ./account { Account }
 import ./drawing
 import ./grid { Grid }
 import ./planner { Layout }
-import ./ration { Ration, plan }
+import ./ration { plan_within_stock }
 import ./report
 import ./site { Site }
 
@@ -52,9 +53,9 @@ fn report_error(exit_code: u8, message: Str) -> u8 {
 }
 
 // Returns the exit code.
-fn report_unconnected(layout: Layout, ration: Ration?) -> u8 {
+fn report_unconnected(layout: Layout, account: Account?) -> u8 {
   unconnected = layout.cables.count(cable => cable.length is none)
-  waiting = ration?.waiting.size else 0
+  waiting = account?.waiting.size else 0
   var exit_code: u8 = 0
   if unconnected > waiting { exit_code = report_error(1, "some points can't be reached") }
   if waiting > 0 {
@@ -68,12 +69,12 @@ fn main() -> u8 {
   options = cli.read<Options>("trayplan") catch e { return cli.report(e) }
   station = read_site(options.file) catch e { return report_error(2, e.message) }
   grid = Grid.new(station)
-  (layout, ration) = plan(station, grid, cores.count())
+  (layout, account) = plan_within_stock(station, grid, cores.count())
   map = if options.no_map { "" } else { drawing.draw(station, grid, layout.parts) + "\n" }
-  output = map + report.describe(station, layout, ration)
+  output = map + report.describe(station, layout, account)
   io.with_stdout(add => add(output)) catch e {
     return report_error(3, "the output is incomplete: {e}")
   }
 
-  report_unconnected(layout, ration)
+  report_unconnected(layout, account)
 }

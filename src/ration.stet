@@ -1,91 +1,18 @@
 // Decides which points the stock connects, and which have to wait.
 import parallel
-import ./cutting { Cutting, cut_all, missing_tray, on_hand }
+import ./account { Account, accounts_for }
 import ./geometry { Spot }
 import ./grid { Grid }
-import ./parts { Parts }
 import ./planner { Layout }
 import ./rules { can_pass, is_way }
+import ./shortage { fits, is_enough_to_order, is_within }
 import ./site { Point, Site }
-import ./stock { Stock, pieces_of, tray_in }
-
-// How far a layout exceeds the stock. Each is 0 if there's enough.
-pub data Shortage {
-  tray: Int = 0,              // What's still to be made when the rack runs out.
-  tray_with_sawing: Int = 0,  // What's sure to be enough, whatever lengths it comes in.
-  elbows: Int = 0,
-  tees: Int = 0,
-}
-
-fn Shortage.of(layout: Layout, stock: Stock) -> Shortage {
-  claim is_enough_to_order(result, layout.parts, stock)
-
-  straights = layout.parts.straights
-  tray = missing_tray(straights, stock.rack, stock.saw_width())
-  most_needed = layout.new_length() + stock.saw_width() * straights.size
-  Shortage {
-    tray,
-    tray_with_sawing: if tray > 0 { Int(most_needed - stock.rack.length) } else { 0 },
-    elbows: max(layout.parts.count(:elbow) - stock.elbows, 0),
-    tees: max(layout.parts.count(:tee) - stock.tees, 0),
-  }
-}
-
-// The parts are within any stock that has gained what's short.
-spec fn is_enough_to_order(shortage: Shortage, parts: Parts, stock: Stock) -> Bool {
-  every more: Stock {
-    has_tray = if shortage.tray > 0 {
-      more.rack.length >= stock.rack.length + shortage.tray_with_sawing
-    } else {
-      identical(more.rack, stock.rack)
-    }
-
-    has_fittings =
-      more.elbows >= stock.elbows + shortage.elbows and more.tees >= stock.tees + shortage.tees
-    if has_tray and has_fittings and more.saw == stock.saw { is_within(parts, more) }
-  }
-}
-
-fn fits(layout: Layout, stock: Stock) -> Bool {
-  claim result == is_within(layout.parts, stock)
-
-  Shortage.of(layout, stock) == Shortage {}
-}
-
-spec fn is_within(parts: Parts, stock: Stock) -> Bool {
-  parts.straights.sum(straight => straight.length()) <= tray_in(stock.rack.batches)
-    and missing_tray(parts.straights, stock.rack, stock.saw else 0) == 0
-    and parts.fittings.count(fitting => fitting.kind == :elbow) <= stock.elbows
-    and parts.fittings.count(fitting => fitting.kind == :tee) <= stock.tees
-}
-
-// What becomes of the stock.
-pub data Ration {
-  cuttings: List<Cutting>,
-  lost: Int,  // What the saw takes.
-  left: Stock,
-  waiting: List<Point>,  // Those that tray could reach, but that have no cable.
-  shortage: Shortage,    // For the layout of all the points.
-}
-
-spec fn accounts_for(ration: Ration, parts: Parts, stock: Stock) -> Bool {
-  is_permutation(ration.cuttings.map(cutting => cutting.straight), parts.straights)
-    and (every length: Int {
-      pieces_of(length, ration.left.rack.batches)
-        == on_hand(length, stock.rack, ration.cuttings, stock.saw else 0)
-    })
-    and parts.straights.sum(straight => straight.length())
-        + ration.lost
-        + tray_in(ration.left.rack.batches)
-      == tray_in(stock.rack.batches)
-    and parts.fittings.count(fitting => fitting.kind == :elbow) + ration.left.elbows == stock.elbows
-    and parts.fittings.count(fitting => fitting.kind == :tee) + ration.left.tees == stock.tees
-}
+import ./stock { Stock }
 
 pub type CoreCount = Int where it >= 1
 
 // Plans a site within its stock, if it has any. The answer is the same on any number of cores.
-pub fn plan(site: Site, grid: Grid, core_count: CoreCount = 1) -> (Layout, Ration?) {
+pub fn plan_within_stock(site: Site, grid: Grid, core_count: CoreCount = 1) -> (Layout, Account?) {
   proved require grid.fits(site)
   claim identical(result.0.site, site)
   claim (result.1 is none) == (site.stock is none)
@@ -112,20 +39,20 @@ pub fn plan(site: Site, grid: Grid, core_count: CoreCount = 1) -> (Layout, Ratio
 
   // The cutting list is for that layout and that stock, and the parts used, lost and left add up to
   // it.
-  claim if site.stock is some(stock) and result.1 is some(ration) {
-    accounts_for(ration, result.0.parts, stock)
+  claim if site.stock is some(stock) and result.1 is some(account) {
+    accounts_for(account, result.0.parts, stock)
   }
 
   // Once what's short has come, the layout of all the points fits.
-  claim if site.stock is some(stock) and result.1 is some(ration) {
-    is_enough_to_order(ration.shortage, planner.plan(site, grid).parts, stock)
+  claim if site.stock is some(stock) and result.1 is some(account) {
+    is_enough_to_order(account.shortage, planner.plan(site, grid).parts, stock)
   }
 
   whole = planner.plan(site, grid)
   stock = site.stock else return (whole, none)
-  if fits(whole, stock) { return (whole, Ration.of(whole, whole, stock)) }
+  if fits(whole, stock) { return (whole, Account.of(whole, whole, stock)) }
   layout = connect_kept(site, grid, choose(site, stock, whole, core_count))
-  (layout, Ration.of(layout, whole, stock))
+  (layout, Account.of(layout, whole, stock))
 }
 
 fn connect_kept(site: Site, grid: Grid, is_kept: [Bool]) -> Layout {
@@ -245,33 +172,4 @@ fn layout_of(site: Site, is_kept: [Bool]) -> Layout {
   }
 
   planner.plan(fewer, Grid.new(fewer))
-}
-
-fn Ration.of(layout: Layout, whole: Layout, stock: Stock) -> Ration {
-  claim is_within(layout.parts, stock) and accounts_for(result, layout.parts, stock)
-  claim is_enough_to_order(result.shortage, whole.parts, stock)
-
-  var waiting = List<Point>()
-  for at, cable in layout.cables {
-    if cable.length is none and whole.cables[at].length is not none { waiting.push(cable.point) }
-  }
-
-  :enough(list) = cut_all(layout.parts.straights, stock.rack, stock.saw_width()) else {
-    panic("the layout doesn't fit the stock")
-  }
-
-  left = Stock {
-    rack: list.left,
-    elbows: stock.elbows - layout.parts.count(:elbow),
-    tees: stock.tees - layout.parts.count(:tee),
-    saw: stock.saw,
-  }
-
-  Ration {
-    cuttings: list.cuttings,
-    lost: list.lost,
-    left,
-    waiting,
-    shortage: Shortage.of(whole, stock),
-  }
 }

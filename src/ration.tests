@@ -73,16 +73,17 @@ fn expect_rationed_by_hand(site: Site, cores: FewCores) {
   expected = layout_with(site, kept_by_hand(site, reachable))
   joined = costs_from(site.panel, Set.of(units_in(expected.parts.straights + site.trays)))
 
-  (layout, some(ration)) = plan(site, Grid.new(site), cores) else panic("the site has stock")
+  (layout, some(account)) =
+    plan_within_stock(site, Grid.new(site), cores) else panic("the site has stock")
   expect layout.parts.straights == expected.parts.straights
   expect layout.parts.fittings == expected.parts.fittings and layout.saved == expected.saved
   expect layout.cables.map(cable => cable.length)
     == site.points.map(point => joined.get(point.spot))
-  expect ration.waiting == reachable.filter(point => not joined.has(point.spot))
+  expect account.waiting == reachable.filter(point => not joined.has(point.spot))
 
   stock = site.stock else panic("the site has stock")
   straights = layout_with(site, site.points).parts.straights
-  expect ration.shortage.tray == missing_by_hand(straights, stock.rack.batches, stock.saw else 0)
+  expect account.shortage.tray == missing_by_hand(straights, stock.rack.batches, stock.saw else 0)
 }
 
 test "the points that get a cable are those kept by hand, and those that their tray joins" (
@@ -105,8 +106,8 @@ test "with a saw, a point is kept only if the straights can then be cut by hand"
 // The names of the points that wait, for a panel at (0, 0).
 fn waiting_for(items: Str) -> List<Text> {
   site = parse("floor -400 -400 400 400\npanel 0 0\n{items}")
-  (_, some(ration)) = plan(site, Grid.new(site)) else panic("the site has stock")
-  ration.waiting.map(point => point.name)
+  (_, some(account)) = plan_within_stock(site, Grid.new(site)) else panic("the site has stock")
+  account.waiting.map(point => point.name)
 }
 
 test "an earlier point is kept, even if two later ones could have had its tray" {
@@ -132,7 +133,7 @@ test "a point that isn't kept gets a cable if the tray passes it" {
   spots = ["6 1", "4 1", "3 5", "4 4", "2 6", "4 6", "3 6", "1 4"]
   points = spots.map(spot => "point {spot} {spot}\n").join("")
   site = parse("floor 0 0 6 6\npanel 0 6\n{points}stock straight 16 1\nstock elbow 2\nstock tee 2")
-  (layout, _) = plan(site, Grid.new(site))
+  (layout, _) = plan_within_stock(site, Grid.new(site))
   expect layout.cables.count(cable => cable.length is not none)
     == kept_by_hand(site, site.points).size + 1
 }

@@ -1,14 +1,15 @@
 // The layout and its parts, as text for the electrician.
 import unicode
+import ./account { Account }
 import ./cutting { Cutting }
 import ./geometry { Rect, Spot }
 import ./parts { FittingKind, Parts }
 import ./planner { Cable, Layout }
-import ./ration { Ration, Shortage }
+import ./shortage { Shortage }
 import ./site { Point, Site }
 import ./stock { SawWidth, Stock }
 
-pub fn describe(site: Site, layout: Layout, ration: Ration? = none) -> Text {
+pub fn describe(site: Site, layout: Layout, account: Account? = none) -> Text {
   sections = [
     section("New tray", layout.parts.straights.map(run => run_row(run))),
     section("Existing tray reused", layout.parts.reused.map(run => run_row(run))),
@@ -22,20 +23,20 @@ pub fn describe(site: Site, layout: Layout, ration: Ration? = none) -> Text {
       ""
     },
     section("Cables", cable_rows(layout.cables)),
-    if ration is some(given) { describe_stock(given) } else { "" },
-    section("NOT CONNECTED", unconnected_rows(site, layout.cables, ration?.waiting else [])),
+    if account is some(given) { describe_stock(given) } else { "" },
+    section("NOT CONNECTED", unconnected_rows(site, layout.cables, account?.waiting else [])),
   ]
   join(sections)
 }
 
-fn describe_stock(ration: Ration) -> Text {
+fn describe_stock(account: Account) -> Text {
   join([
-    section("Cutting list", cutting_rows(ration)),
-    section("Stock left", stock_rows(ration.left)),
-    if ration.waiting.is_empty() {
+    section("Cutting list", cutting_rows(account)),
+    section("Stock left", stock_rows(account.left)),
+    if account.waiting.is_empty() {
       ""
     } else {
-      section("Short for the whole plan", shortage_rows(ration.shortage, ration.left.saw_width()))
+      section("Short for the whole plan", shortage_rows(account.shortage, account.left.saw_width()))
     },
   ])
 }
@@ -80,12 +81,12 @@ fn cable_rows(cables: [Cable]) -> List<List<Text>> {
   rows
 }
 
-fn cutting_rows(ration: Ration) -> List<List<Text>> {
-  cuttings = ration.cuttings
+fn cutting_rows(account: Account) -> List<List<Text>> {
+  cuttings = account.cuttings
   if cuttings.is_empty() { return [] }
   var rows = cuttings.map(cutting => cutting_row(cutting))
   rows.push(["splices: {cuttings.sum(cutting => cutting.splices())}"])
-  if ration.left.saw is not none { rows.push(["lost to the saw: {centimeters(ration.lost)}"]) }
+  if account.left.saw is not none { rows.push(["lost to the saw: {centimeters(account.lost)}"]) }
   rows
 }
 

@@ -1,14 +1,14 @@
 import random
 import /src/grid { Grid }
 import /src/model
-import /src/ration { plan, stocked }
+import /src/ration { plan_within_stock, stocked }
 import /src/report { describe }
 import /src/site { parse }
 import /src/stock { Batch }
 
 fn report_for(station: Site) -> Text {
-  (layout, ration) = plan(station, Grid.new(station))
-  describe(station, layout, ration)
+  (layout, account) = plan_within_stock(station, Grid.new(station))
+  describe(station, layout, account)
 }
 
 test "the report on a site of any size keeps the rules" (seed: u64) {
