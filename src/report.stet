@@ -7,7 +7,7 @@ import ./parts { FittingKind, Parts }
 import ./planner { Cable, Layout }
 import ./shortage { Shortage }
 import ./site { Point, Site }
-import ./stock { SawWidth, Stock }
+import ./stock { Stock }
 
 pub fn describe(site: Site, layout: Layout, account: Account? = none) -> Text {
   sections = [
@@ -36,7 +36,7 @@ fn describe_stock(account: Account) -> Text {
     if account.waiting.is_empty() {
       ""
     } else {
-      section("Short for the whole plan", shortage_rows(account.shortage, account.left.saw_width()))
+      section("Short for the whole plan", shortage_rows(account.shortage))
     },
   ])
 }
@@ -111,11 +111,11 @@ fn stock_rows(stock: Stock) -> List<List<Text>> {
   rows
 }
 
-fn shortage_rows(shortage: Shortage, saw: SawWidth) -> List<List<Text>> {
+fn shortage_rows(shortage: Shortage) -> List<List<Text>> {
   var rows = List<List<Text>>()
   if shortage.tray > 0 { rows.push(["tray", centimeters(shortage.tray)]) }
-  if shortage.tray > 0 and saw > 0 {
-    rows.push(["tray with sawing", centimeters(shortage.tray_with_sawing)])
+  if shortage.tray_with_sawing is some(length) {
+    rows.push(["tray with sawing", centimeters(length)])
   }
 
   if shortage.elbows > 0 { rows.push(["elbow", "{shortage.elbows}"]) }

@@ -4,10 +4,12 @@ import ./parts { Parts }
 import ./planner { Layout }
 import ./stock { Stock, tray_in }
 
-// How far a layout exceeds the stock. Each is 0 if there's enough.
+// How far a layout exceeds the stock. If it fits, each field has its default.
 pub data Shortage {
-  tray: Int = 0,              // What's still to be made when the rack runs out.
-  tray_with_sawing: Int = 0,  // What's sure to be enough, whatever lengths it comes in.
+  tray: Int = 0,  // What's still to be made when the rack runs out.
+  // What's sure to be enough, whatever lengths it comes in. It's none if no tray is short or the
+  // saw takes nothing, since `tray` is then enough.
+  tray_with_sawing: Int? = none,
   elbows: Int = 0,
   tees: Int = 0,
 }
@@ -18,9 +20,10 @@ pub fn Shortage.of(layout: Layout, stock: Stock) -> Shortage {
   straights = layout.parts.straights
   tray = missing_tray(straights, stock.rack, stock.saw_width())
   most_needed = layout.new_length() + stock.saw_width() * straights.size
+  needs_allowance = tray > 0 and stock.saw_width() > 0
   Shortage {
     tray,
-    tray_with_sawing: if tray > 0 { Int(most_needed - stock.rack.length) } else { 0 },
+    tray_with_sawing: if needs_allowance { Int(most_needed - stock.rack.length) } else { none },
     elbows: max(layout.parts.count(:elbow) - stock.elbows, 0),
     tees: max(layout.parts.count(:tee) - stock.tees, 0),
   }
@@ -30,7 +33,7 @@ pub fn Shortage.of(layout: Layout, stock: Stock) -> Shortage {
 pub spec fn is_enough_to_order(shortage: Shortage, parts: Parts, stock: Stock) -> Bool {
   every more: Stock {
     has_tray = if shortage.tray > 0 {
-      more.rack.length >= stock.rack.length + shortage.tray_with_sawing
+      more.rack.length >= stock.rack.length + (shortage.tray_with_sawing else shortage.tray)
     } else {
       identical(more.rack, stock.rack)
     }
