@@ -3,15 +3,13 @@ import ./cutting { Cutting, cut_all, on_hand }
 import ./parts { Parts }
 import ./planner { Layout }
 import ./shortage { Shortage, is_enough_to_order, is_within }
-import ./site { Point }
 import ./stock { Stock, pieces_of, tray_in }
 
 pub data Account {
   cuttings: List<Cutting>,
   lost: Int,  // What the saw takes.
   left: Stock,
-  waiting: List<Point>,  // Those that tray could reach, but that have no cable.
-  shortage: Shortage,    // For the layout of all the points.
+  shortage: Shortage,  // For the layout of all the points.
 }
 
 pub spec fn accounts_for(account: Account, parts: Parts, stock: Stock) -> Bool {
@@ -34,11 +32,6 @@ pub fn Account.of(layout: Layout, whole: Layout, stock: Stock) -> Account {
   claim is_within(layout.parts, stock) and accounts_for(result, layout.parts, stock)
   claim is_enough_to_order(result.shortage, whole.parts, stock)
 
-  var waiting = List<Point>()
-  for at, cable in layout.cables {
-    if cable.length is none and whole.cables[at].length is not none { waiting.push(cable.point) }
-  }
-
   :enough(list) = cut_all(layout.parts.straights, stock.rack, stock.saw_width()) else {
     panic("the layout doesn't fit the stock")
   }
@@ -50,11 +43,5 @@ pub fn Account.of(layout: Layout, whole: Layout, stock: Stock) -> Account {
     saw: stock.saw,
   }
 
-  Account {
-    cuttings: list.cuttings,
-    lost: list.lost,
-    left,
-    waiting,
-    shortage: Shortage.of(whole, stock),
-  }
+  Account { cuttings: list.cuttings, lost: list.lost, left, shortage: Shortage.of(whole, stock) }
 }

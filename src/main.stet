@@ -6,7 +6,6 @@ import cli
 import cores
 import io
 import system
-import ./account { Account }
 import ./drawing
 import ./grid { Grid }
 import ./planner { Layout }
@@ -53,12 +52,10 @@ fn report_error(exit_code: u8, message: Str) -> u8 {
 }
 
 // Returns the exit code.
-fn report_unconnected(layout: Layout, account: Account?) -> u8 {
-  unconnected = layout.cables.count(cable => cable.length is none)
-  waiting = account?.waiting.size else 0
+fn report_unconnected(layout: Layout) -> u8 {
   var exit_code: u8 = 0
-  if unconnected > waiting { exit_code = report_error(1, "some points can't be reached") }
-  if waiting > 0 {
+  if layout.has_any(:out_of_reach) { exit_code = report_error(1, "some points can't be reached") }
+  if layout.has_any(:waiting_for_stock) {
     exit_code = report_error(1, "there isn't enough stock for some points")
   }
 
@@ -76,5 +73,5 @@ fn main() -> u8 {
     return report_error(3, "the output is incomplete: {e}")
   }
 
-  report_unconnected(layout, account)
+  report_unconnected(layout)
 }

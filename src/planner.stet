@@ -11,8 +11,20 @@ import ./rules {
 }
 import ./site { ForbiddenArea, Point, Site }
 
-// A point that isn't connected has no length.
-pub data Cable { point: Point, length: Int? }
+// The length of a point's cable, or why it has none.
+pub type CableStatus = pulled(Int) | out_of_reach | waiting_for_stock
+
+pub data Cable { point: Point, status: CableStatus }
+
+pub fn Cable.length(self) -> Int? {
+  if @status is :pulled(length) { length } else { none }
+}
+
+// `whole` is the network of all the points, if this one is for only some.
+fn status_at(spot: Spot, network: Network, whole: read Network?) -> CableStatus {
+  if network.cable_length(spot) is some(length) { return :pulled(length) }
+  if whole?.find(spot) is none { :out_of_reach } else { :waiting_for_stock }
+}
 
 pub type Layout {
   pub readonly parts: Parts,
@@ -51,20 +63,20 @@ pub type Layout {
 
   // Just the points on the network get a cable, and each is counted in full.
   claim every cable in @cables {
-    (cable.length is not none) == @network.reaches(cable.point.spot)
+    (cable.length() is not none) == @network.reaches(cable.point.spot)
   }
 
   claim every cable in @cables {
     every at, stop in @network.stops {
       if stop.spot == cable.point.spot {
-        cable.length is some(length) and length == route_length(@network.stops, at)
+        cable.length() is some(length) and length == route_length(@network.stops, at)
       }
     }
   }
 
   // No cable is too short to reach the panel.
   claim every cable in @cables {
-    if cable.length is some(length) { length >= distance(@site.panel, cable.point.spot) }
+    if cable.length() is some(length) { length >= distance(@site.panel, cable.point.spot) }
   }
 
   // New tray stays on the floor, and isn't laid where there's tray already.
@@ -91,6 +103,11 @@ pub type Layout {
 
 pub fn Layout.new_length(self) -> Int { @parts.straights.sum(straight => straight.length()) }
 
+pub fn Layout.has_any(self, status: CableStatus) -> Bool {
+  @cables.any(cable => cable.status == status)
+}
+
+// This takes no account of the stock. ration.stet does.
 pub fn plan(site: Site, grid: Grid) -> Layout {
   proved require grid.fits(site)
   claim identical(result.site, site)
@@ -98,7 +115,7 @@ pub fn plan(site: Site, grid: Grid) -> Layout {
   // Each point that tray can reach gets a cable.
   claim every cable in result.cables {
     every way: List<Spot> {
-      if is_way(site, way, site.panel, cable.point.spot) { cable.length is not none }
+      if is_way(site, way, site.panel, cable.point.spot) { cable.length() is not none }
     }
   }
 
@@ -112,8 +129,8 @@ pub fn plan(site: Site, grid: Grid) -> Layout {
 }
 
 // Takes the layout of some of the site's points, and connects each other point that needs no more
-// tray.
-pub fn connect_others(site: Site, grid: Grid, partial: Layout) -> Layout {
+// tray. The rest wait for stock, if `whole`, the layout of all the points, reaches them.
+pub fn connect_others(site: Site, grid: Grid, partial: Layout, whole: Layout) -> Layout {
   proved require grid.fits(site)
   claim identical(result.site, site)
   claim result.parts.straights == partial.parts.straights
@@ -122,7 +139,8 @@ pub fn connect_others(site: Site, grid: Grid, partial: Layout) -> Layout {
   // No point loses its cable.
   claim every stop in partial.network.stops { result.network.reaches(stop.spot) }
 
-  layout = Layout.of(site, grid, cables.pull_others(site, grid, partial.network), partial.saved)
+  network = cables.pull_others(site, grid, partial.network)
+  layout = Layout.of(site, grid, network, partial.saved, whole.network)
   if layout.parts.straights != partial.parts.straights
       or layout.parts.fittings != partial.parts.fittings {
     panic("connecting the other points changed the parts")
@@ -131,7 +149,13 @@ pub fn connect_others(site: Site, grid: Grid, partial: Layout) -> Layout {
   layout
 }
 
-fn Layout.of(site: Site, grid: Grid, take network: Network, saved: Int) -> Layout {
+fn Layout.of(
+  site: Site,
+  grid: Grid,
+  take network: Network,
+  saved: Int,
+  whole: read Network? = none,
+) -> Layout {
   proved require grid.fits(site) and cables.is_laid_on(network, site, grid)
 
   proof cables.pieces_do_not_cross(network, site, grid)
@@ -149,7 +173,10 @@ fn Layout.of(site: Site, grid: Grid, take network: Network, saved: Int) -> Layou
   if not keeps_out(parts.straights, site.forbidden) { panic("new tray enters a forbidden area") }
   Layout {
     parts,
-    cables: site.points.map(point => Cable { point, length: network.cable_length(point.spot) }),
+    cables: site.points.map(point => Cable {
+      point,
+      status: status_at(point.spot, network, whole),
+    }),
     saved,
     network,
     site: proof_only(site),

@@ -14,7 +14,8 @@ test "just the points that tray can reach get a cable" (seed: u64) {
   reachable = costs_from(site.panel, open_units(site), existing_units(site))
   expect layout.cables.map(cable => cable.point) == site.points
   for cable in layout.cables {
-    expect (cable.length is not none) == reachable.has(cable.point.spot)
+    expect (cable.length() is not none) == reachable.has(cable.point.spot)
+    expect cable.status != :waiting_for_stock
   }
 }
 
@@ -45,8 +46,8 @@ test "each cable is as long as its route, and no tray offers a shorter one" (see
     costs_from(site.panel, Set.of(units_in(layout.parts.straights + layout.parts.reused)))
   along_any_tray = costs_from(site.panel, Set.of(units_in(layout.parts.straights + site.trays)))
   for cable in layout.cables {
-    expect cable.length == along_network.get(cable.point.spot)
-    expect cable.length == along_any_tray.get(cable.point.spot)
+    expect cable.length() == along_network.get(cable.point.spot)
+    expect cable.length() == along_any_tray.get(cable.point.spot)
   }
 }
 
@@ -84,7 +85,7 @@ test "with one point, no route on the grid beats the layout on tray, fittings an
     site = Site { ..drawn, points: [point] }
     layout = plan(site, Grid.new(site))
     (new_tray, fittings) = (layout.new_length(), Int(layout.parts.fittings.size))
-    expect layout.cables[0].length.map(cable => (new_tray, fittings, cable))
+    expect layout.cables[0].length().map(cable => (new_tray, fittings, cable))
       == tray.best_route(site.panel, point.spot, grid_units(site))
   }
 }
@@ -93,14 +94,15 @@ test "the tray for some points gives a cable to just the others that it leads to
   site = random_site(seed, max_points: 30)
   fewer = Site { ..site, points: site.points[..site.points.size / 4] }
   partial = plan(fewer, Grid.new(fewer))
-  layout = connect_others(site, Grid.new(site), partial)
+  grid = Grid.new(site)
+  layout = connect_others(site, grid, partial, whole: plan(site, grid))
   expect layout.parts == Parts { ..partial.parts, reused: layout.parts.reused }
   expect layout.saved == partial.saved
   expect Set.of(units_in(layout.parts.reused)).has_all(Set.of(units_in(partial.parts.reused)))
 
   along_any_tray = costs_from(site.panel, Set.of(units_in(partial.parts.straights + site.trays)))
-  expect layout.cables
-    == site.points.map(point => Cable { point, length: along_any_tray.get(point.spot) })
+  expect layout.cables.map(cable => (cable.point, cable.length()))
+    == site.points.map(point => (point, along_any_tray.get(point.spot)))
 }
 
 test "the last check refuses tray that crosses or grazes a forbidden area" {
@@ -155,5 +157,5 @@ test "of two replacements with the same parts, the one that's nearer the panel i
   hook = "tray 0 0 5000 0\ntray 5000 0 5000 -80\ntray 70 -80 5000 -80"
   points = "point -30 -50 a\npoint 40 -40 b\npoint 0 -80 c"
   layout = layout_for("{hook}\n{points}")
-  expect layout.saved > 0 and layout.cables.all(cable => cable.length == 80)
+  expect layout.saved > 0 and layout.cables.all(cable => cable.length() == 80)
 }

@@ -31,7 +31,7 @@ pub fn plan_within_stock(site: Site, grid: Grid, core_count: CoreCount = 1) -> (
   claim if site.stock is some(stock) {
     is_kept = choose(site, stock, planner.plan(site, grid), core_count)
     every at, cable in result.0.cables {
-      if cable.length is none and is_reachable(site, cable.point) {
+      if cable.length() is none and is_reachable(site, cable.point) {
         not would_fit(site, is_kept.with_item_at(at, true), stock)
       }
     }
@@ -51,17 +51,17 @@ pub fn plan_within_stock(site: Site, grid: Grid, core_count: CoreCount = 1) -> (
   whole = planner.plan(site, grid)
   stock = site.stock else return (whole, none)
   if fits(whole, stock) { return (whole, Account.of(whole, whole, stock)) }
-  layout = connect_kept(site, grid, choose(site, stock, whole, core_count))
+  layout = connect_kept(site, grid, choose(site, stock, whole, core_count), whole)
   (layout, Account.of(layout, whole, stock))
 }
 
-fn connect_kept(site: Site, grid: Grid, is_kept: [Bool]) -> Layout {
+fn connect_kept(site: Site, grid: Grid, is_kept: [Bool], whole: Layout) -> Layout {
   proved require grid.fits(site) and is_kept.size == site.points.size
   claim identical(result.site, site) and reaches_kept(result, site, is_kept)
   claim result.parts.straights == layout_of(site, is_kept).parts.straights
   claim result.parts.fittings == layout_of(site, is_kept).parts.fittings
 
-  planner.connect_others(site, grid, layout_of(site, is_kept))
+  planner.connect_others(site, grid, layout_of(site, is_kept), whole)
 }
 
 spec fn reaches_kept(layout: Layout, site: Site, is_kept: [Bool]) -> Bool {
@@ -83,14 +83,14 @@ fn choose(site: Site, stock: Stock, whole: Layout, core_count: CoreCount) -> Lis
 
   // A reachable point is left out only if the layout of it and the kept points doesn't fit.
   claim every at, cable in whole.cables {
-    if cable.length is not none and not result[at] {
+    if cable.length() is not none and not result[at] {
       not would_fit(site, result.with_item_at(at, true), stock)
     }
   }
 
   var queue = List<Size>(), refused = List<Size>()
   for at, cable in whole.cables {
-    if cable.length is not none { queue.push(at) }
+    if cable.length() is not none { queue.push(at) }
   }
 
   var is_kept = List.filled(site.points.size, false), last_did_fit = true
@@ -100,7 +100,7 @@ fn choose(site: Site, stock: Stock, whole: Layout, core_count: CoreCount) -> Lis
     for turn, trial in trials {
       invariant if is_kept.has(true) { would_fit(site, is_kept, stock) }
       invariant every at, cable in whole.cables {
-        cable.length is none or is_kept[at] or (any other in queue + refused { other == at })
+        cable.length() is none or is_kept[at] or (any other in queue + refused { other == at })
       }
 
       invariant every at in refused {

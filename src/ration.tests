@@ -65,6 +65,10 @@ fn kept_by_hand(site: Site, reachable: [Point]) -> List<Point> {
   kept
 }
 
+fn waiting_in(layout: Layout) -> List<Point> {
+  layout.cables.filter(cable => cable.status == :waiting_for_stock).map(cable => cable.point)
+}
+
 type FewCores = Int where 1 <= it <= 5
 
 fn expect_rationed_by_hand(site: Site, cores: FewCores) {
@@ -77,9 +81,9 @@ fn expect_rationed_by_hand(site: Site, cores: FewCores) {
     plan_within_stock(site, Grid.new(site), cores) else panic("the site has stock")
   expect layout.parts.straights == expected.parts.straights
   expect layout.parts.fittings == expected.parts.fittings and layout.saved == expected.saved
-  expect layout.cables.map(cable => cable.length)
+  expect layout.cables.map(cable => cable.length())
     == site.points.map(point => joined.get(point.spot))
-  expect account.waiting == reachable.filter(point => not joined.has(point.spot))
+  expect waiting_in(layout) == reachable.filter(point => not joined.has(point.spot))
 
   stock = site.stock else panic("the site has stock")
   straights = layout_with(site, site.points).parts.straights
@@ -106,8 +110,8 @@ test "with a saw, a point is kept only if the straights can then be cut by hand"
 // The names of the points that wait, for a panel at (0, 0).
 fn waiting_for(items: Str) -> List<Text> {
   site = parse("floor -400 -400 400 400\npanel 0 0\n{items}")
-  (_, some(account)) = plan_within_stock(site, Grid.new(site)) else panic("the site has stock")
-  account.waiting.map(point => point.name)
+  (layout, some(_)) = plan_within_stock(site, Grid.new(site)) else panic("the site has stock")
+  waiting_in(layout).map(point => point.name)
 }
 
 test "an earlier point is kept, even if two later ones could have had its tray" {
@@ -134,6 +138,6 @@ test "a point that isn't kept gets a cable if the tray passes it" {
   points = spots.map(spot => "point {spot} {spot}\n").join("")
   site = parse("floor 0 0 6 6\npanel 0 6\n{points}stock straight 16 1\nstock elbow 2\nstock tee 2")
   (layout, _) = plan_within_stock(site, Grid.new(site))
-  expect layout.cables.count(cable => cable.length is not none)
+  expect layout.cables.count(cable => cable.length() is not none)
     == kept_by_hand(site, site.points).size + 1
 }

@@ -6,7 +6,7 @@ import ./geometry { Rect, Spot }
 import ./parts { FittingKind, Parts }
 import ./planner { Cable, Layout }
 import ./shortage { Shortage }
-import ./site { Point, Site }
+import ./site { Site }
 import ./stock { Stock }
 
 pub fn describe(site: Site, layout: Layout, account: Account? = none) -> Text {
@@ -23,20 +23,20 @@ pub fn describe(site: Site, layout: Layout, account: Account? = none) -> Text {
       ""
     },
     section("Cables", cable_rows(layout.cables)),
-    if account is some(given) { describe_stock(given) } else { "" },
-    section("NOT CONNECTED", unconnected_rows(site, layout.cables, account?.waiting else [])),
+    if account is some(given) { describe_stock(given, layout) } else { "" },
+    section("NOT CONNECTED", unconnected_rows(site, layout.cables)),
   ]
   join(sections)
 }
 
-fn describe_stock(account: Account) -> Text {
+fn describe_stock(account: Account, layout: Layout) -> Text {
   join([
     section("Cutting list", cutting_rows(account)),
     section("Stock left", stock_rows(account.left)),
-    if account.waiting.is_empty() {
-      ""
-    } else {
+    if layout.has_any(:waiting_for_stock) {
       section("Short for the whole plan", shortage_rows(account.shortage))
+    } else {
+      ""
     },
   ])
 }
@@ -72,7 +72,7 @@ fn part_rows(layout: Layout) -> List<List<Text>> {
 fn cable_rows(cables: [Cable]) -> List<List<Text>> {
   var rows = List<List<Text>>(), total = 0
   for cable in cables {
-    length = cable.length else continue
+    length = cable.length() else continue
     rows.push(["{cable.point.name} at {cable.point.spot}", centimeters(length)])
     total += length
   }
@@ -123,12 +123,19 @@ fn shortage_rows(shortage: Shortage) -> List<List<Text>> {
   rows
 }
 
-fn unconnected_rows(site: Site, cables: [Cable], waiting: [Point]) -> List<List<Text>> {
-  cables.filter(cable => cable.length is none).map(cable => {
-    point = cable.point
-    reason = if waiting.has(point) { "not enough stock" } else { why_unreached(site, point.spot) }
-    ["{point.name} at {point.spot}: {reason}"]
-  })
+fn unconnected_rows(site: Site, cables: [Cable]) -> List<List<Text>> {
+  var rows = List<List<Text>>()
+  for cable in cables {
+    reason = match cable.status {
+      :pulled(_) => continue
+      :out_of_reach => why_unreached(site, cable.point.spot)
+      :waiting_for_stock => "not enough stock"
+    }
+
+    rows.push(["{cable.point.name} at {cable.point.spot}: {reason}"])
+  }
+
+  rows
 }
 
 fn why_unreached(site: Site, spot: Spot) -> Text {
