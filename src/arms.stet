@@ -4,22 +4,20 @@ import ./geometry { Direction, Rect }
 import ./grid { Grid, Node }
 import ./network { Network }
 import ./parts { fittings_for }
+import ./shape { Shape, arm, shape_count }
 import ./site { Site }
 
-// Some of a node's four arms, with a bit for each direction.
-pub type Shape = u8 where it < 16
+// How many fittings the parts list has at a node, indexed by its existing arms and then by all its
+// arms. A search asks this at every step, where building `fittings_for`'s lists would be too slow,
+// so every answer is worked out when the program is built.
+const listed_fittings: List<[u8; shape_count]> = List.filled_by(shape_count, existing => {
+  var counts: [u8; shape_count] = [0; shape_count]
+  for all in 0..shape_count {
+    new_arms = u8(all & ~existing)
+    counts[all] = u8(fittings_for(new_arms, u8(existing)).size)
+  }
 
-pub fn arm(direction: Direction) -> Shape { u8(1) << Int(direction) }
-
-fn directions_in(shape: Shape) -> List<Direction> {
-  Direction.all.filter(direction => (shape & arm(direction)) != 0)
-}
-
-// How many fittings the parts list has at a node, by its existing arms and then by all its arms.
-const listed_fittings: List<u8> = List.filled_by(16 * 16, at => {
-  (existing, all) = (u8(at / 16), u8(at % 16))
-  new_arms = directions_in(all & ~existing)
-  if new_arms.is_empty() { 0 } else { u8(fittings_for(new_arms, directions_in(existing)).size) }
+  counts
 })
 
 // The tray at one node.
@@ -30,8 +28,7 @@ pub fn Joint.is_bare(self) -> Bool { @all == 0 }
 // How much longer the list of fittings gets if the joint also has these arms. Turning a new elbow
 // into a tee adds nothing to it.
 pub fn Joint.fittings_added(self, arms: Shape) -> Int {
-  row = 16 * Int(@existing)
-  Int(listed_fittings[row + (@all | arms)]) - listed_fittings[row + @all]
+  Int(listed_fittings[@existing][@all | arms]) - listed_fittings[@existing][@all]
 }
 
 pub type Arms { by_node: List<Joint> }

@@ -1,5 +1,6 @@
 import ./geometry { Spot }
 import ./model { Tray, Unit, units_at }
+import ./shape { directions_in }
 import ./site
 
 const middle = Spot { x: 0, y: 0 }

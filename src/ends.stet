@@ -1,8 +1,9 @@
 // Chooses among the routes that a search has found, by their ends.
-import ./arms { Arms, Shape }
+import ./arms { Arms }
 import ./cost { Cost }
 import ./grid { Grid, Node }
 import ./labels { Arrival }
+import ./shape { Shape }
 
 // Where a route ends, and how it gets there.
 pub data End { node: Node, new_length: Int, arrival: Arrival }

@@ -1,7 +1,8 @@
 // What a search knows of the routes to one node.
-import ./arms { Joint, Shape, arm }
+import ./arms { Joint }
 import ./cost { unreached }
 import ./geometry { Axis, Direction }
+import ./shape { Shape, arm }
 
 // How a route gets to a node. It leaves out the fittings there, which depend on where it goes next.
 pub data Arrival {

@@ -2,6 +2,7 @@
 import ./geometry { Direction, Rect, Spot }
 import ./network { Network }
 import ./rules { Centimeter, is_straight, lies_within, times_listed }
+import ./shape { Shape, directions_in, shape_at }
 
 pub type FittingKind = elbow | tee
 pub data Fitting { kind: FittingKind, spot: Spot }
@@ -68,7 +69,7 @@ fn find_fittings(new_pieces: [Rect], existing: [Rect]) -> List<Fitting> {
   var fittings = List<Fitting>()
   for spot, pieces in pieces_at {
     // Existing tray counts even where it carries no cable, since it's there to be cut into.
-    for kind in fittings_for(arms(spot, pieces), arms(spot, existing)) {
+    for kind in fittings_for(shape_at(spot, pieces), shape_at(spot, existing)) {
       fittings.push(Fitting { kind, spot })
     }
   }
@@ -77,19 +78,15 @@ fn find_fittings(new_pieces: [Rect], existing: [Rect]) -> List<Fitting> {
   fittings
 }
 
-// The directions in which tray leaves a spot.
-fn arms(spot: Spot, trays: [Rect]) -> List<Direction> {
-  Direction.all.filter(direction => trays.any(tray => tray.leaves(spot, direction)))
-}
-
-// What it takes to join one or more new arms to each other, and to those that exist.
-pub fn fittings_for(new_arms: [Direction], existing_arms: [Direction]) -> List<FittingKind> {
-  match new_arms + existing_arms {
+// What it takes to join new arms to each other, and to those that exist.
+pub fn fittings_for(new_arms: Shape, existing_arms: Shape) -> List<FittingKind> {
+  if new_arms == 0 { return [] }
+  match directions_in(new_arms | existing_arms) {
     [_] => []
     [first, second] => if first.axis == second.axis { [] } else { [:elbow] }
     [_, _, _] => [:tee]
     // A four-way junction is two tees back to back, and one of them may be there already.
-    else => if existing_arms.size == 3 { [:tee] } else { [:tee, :tee] }
+    else => if directions_in(existing_arms).size == 3 { [:tee] } else { [:tee, :tee] }
   }
 }
 

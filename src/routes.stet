@@ -1,8 +1,9 @@
 // Traces a route that a search has found, from its end back to its start.
-import ./arms { Arms, arm }
+import ./arms { Arms }
 import ./ends { End }
 import ./grid { Grid, Node }
 import ./search { Search }
+import ./shape { arm }
 
 // Its nodes go from its end back to its start. Its fittings are those that it adds to the arms as
 // they are now.

@@ -1,12 +1,13 @@
 // Dijkstra's search for the routes that need the least new tray, then the fewest fittings, and then
 // the least cable. Its caller drives it, and so decides where it starts, how far it goes and when
 // it stops. Then ends.stet chooses among the routes that it found, and routes.stet traces one.
-import ./arms { Arms, Joint, Shape, arm }
+import ./arms { Arms, Joint }
 import ./cost { Cost, unreached }
 import ./ends { End }
 import ./geometry { Direction }
 import ./grid { Grid, Node }
 import ./labels { Approach, Arrival, Label, approach_by }
+import ./shape { Shape, arm }
 
 type Visit { node: Node, cost: Cost }
 
