@@ -34,7 +34,7 @@ pub fn Joint.fittings_added(self, arms: Shape) -> Int {
 pub type Arms { by_node: List<Joint> }
 
 // Each run is straight, with its ends on the grid.
-pub fn Arms.new(grid: Grid, existing: [Rect]) -> Arms {
+pub fn Arms.existing_only(grid: Grid, existing: [Rect]) -> Arms {
   var arms = Arms { by_node: List.filled(grid.node_count(), Joint {}) }
   for run in existing {
     each_arm(grid, run, (node, shape) => { arms.by_node[node].existing |= shape })
@@ -44,8 +44,8 @@ pub fn Arms.new(grid: Grid, existing: [Rect]) -> Arms {
   arms
 }
 
-pub fn Arms.of(site: Site, grid: Grid, network: Network) -> Arms {
-  var arms = Arms.new(grid, site.trays)
+pub fn Arms.with_new_tray(site: Site, grid: Grid, network: Network) -> Arms {
+  var arms = Arms.existing_only(grid, site.trays)
   for piece in network.new_pieces(network.stops) { arms.lay(grid, piece) }
   arms
 }
@@ -59,16 +59,10 @@ pub fn Arms.take_up(edit self, grid: Grid, run: Rect) {
 }
 
 fn each_arm(grid: Grid, run: Rect, visit: fn(Node, Shape)) {
-  (onward, back) = match run.axis() {
-    :horizontal => (Direction.east, Direction.west)
-    :vertical => (Direction.north, Direction.south)
-  }
-
-  stride = onward.dx + onward.dy * grid.xs.size
-  for node in grid.node_at(run.start())..grid.node_at(run.end()) by stride {
-    visit(node, arm(onward))
-    visit(node + stride, arm(back))
-  }
+  grid.each_piece(run, (from, direction, to) => {
+    visit(from, arm(direction))
+    visit(to, arm(direction.opposite()))
+  })
 }
 
 pub fn Arms.at(self, node: Node) -> Joint { @by_node[node] }

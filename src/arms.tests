@@ -15,7 +15,7 @@ test "any arms add the fittings that the model says, to any tray" {
   grid = Grid.new(site.parse("floor -1 -1 1 1\npanel 0 0"))
   existing = u8(each(0..16))
   laid = u8(each(0..16)) & ~existing
-  var arms = Arms.new(grid, runs_of(existing))
+  var arms = Arms.existing_only(grid, runs_of(existing))
   for run in runs_of(laid) { arms.lay(grid, run) }
   tray = Tray { existing: Set.of(units_of(existing)), laid: Set.of(units_of(laid)) }
   for added in 0..16 {

@@ -5,7 +5,7 @@ import ./site
 fn last_step(points: Str) -> Text {
   station = site.parse("floor -200 -200 200 200\npanel 0 0\n{points}")
   grid = Grid.new(station)
-  arms = Arms.new(grid, [])
+  arms = Arms.existing_only(grid, [])
   search = searched_from(grid.node_at(station.panel), grid, arms)
   ends = station.points.flat_map(point => search.ends_at(grid.node_at(point.spot)))
   end = cheapest(ends, grid, arms)

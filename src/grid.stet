@@ -264,6 +264,19 @@ pub spec fn Grid.leads_back(self, nodes: [Node]) -> Bool {
   every at in 1..nodes.size { @leads(nodes[at], nodes[at - 1]) }
 }
 
+// What a move in a direction adds to a node's number.
+fn Grid.stride(self, direction: Direction) -> Int { direction.dx + direction.dy * @xs.size }
+
+// Goes east or north along a straight run whose ends are on the grid. Each visit gets a node, that
+// direction and the next node.
+pub fn Grid.each_piece(self, run: Rect, visit: fn(Node, Direction, Node)) {
+  direction: Direction = if run.axis() == :horizontal { :east } else { :north }
+  stride = @stride(direction)
+  for node in @node_at(run.start())..@node_at(run.end()) by stride {
+    visit(node, direction, node + stride)
+  }
+}
+
 // Returns none if there's no tray in that direction, and none may be laid.
 pub fn Grid.step(self, from: Node, direction: Direction) -> Step? {
   claim (result is none) == (@passage(from, direction) is :blocked)
@@ -271,7 +284,7 @@ pub fn Grid.step(self, from: Node, direction: Direction) -> Step? {
     step.to == @neighbor(from, direction) and step.is_new == (@passage(from, direction) is :open)
   }
 
-  to = from + direction.dx + direction.dy * @xs.size
+  to = from + @stride(direction)
 
   // West of a row's first node comes the last of the row before, whose way east is always blocked.
   first = min(from, to)

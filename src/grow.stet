@@ -25,7 +25,7 @@ pub fn grow(site: Site, grid: Grid) -> Network {
 
   panel = grid.node_at(site.panel)
   var frontier = Frontier.new(grid, panel, site.points.map(point => grid.node_at(point.spot)))
-  var proposal = Proposal.new(), arms = Arms.new(grid, site.trays)
+  var proposal = Proposal.new(), arms = Arms.existing_only(grid, site.trays)
   while frontier.next_branch(arms) is some((end, branch)) {
     invariant identical(frontier.grid, grid)
     invariant frontier.starts.size > 0 and frontier.starts[0].node == panel

@@ -41,7 +41,7 @@ pub fn improve(site: Site, grid: Grid, take network: Network) -> Network {
   }
 
   var searches = Searches.new(grid)
-  var branches = Branches.of(network, site), arms = Arms.of(site, grid, network)
+  var branches = Branches.of(network, site), arms = Arms.with_new_tray(site, grid, network)
   loop {
     invariant network.new_length < (old network).new_length or identical(network, old network)
 
@@ -51,7 +51,7 @@ pub fn improve(site: Site, grid: Grid, take network: Network) -> Network {
       for cut in branches.cuts_at(fork) {
         if replace_branches(site, grid, edit network, cut, edit arms, edit searches) {
           branches = Branches.of(network, site)
-          arms = Arms.of(site, grid, network)
+          arms = Arms.with_new_tray(site, grid, network)
           break
         }
       }

@@ -41,7 +41,7 @@ test "each replacement route takes the least new tray, and then the fewest fitti
   station = random_site(seed, max_points: 25)
   (grid, network, cuts) = grown_with_cuts(station)
   var searches = Searches.new(grid)
-  var arms = Arms.of(station, grid, network)
+  var arms = Arms.with_new_tray(station, grid, network)
   for cut in cuts {
     routes = searches.rejoin(grid, edit arms, network, cut) else continue
     kept = units_left_by(cut, network)
@@ -58,7 +58,7 @@ test "the survey misses nothing that a search from all of each side finds" (seed
   (grid, network, cuts) = grown_with_cuts(station)
   var searches = Searches.new(grid)
   for cut in cuts {
-    var arms = Arms.of(station, grid, network)
+    var arms = Arms.with_new_tray(station, grid, network)
     for piece in network.new_pieces(cut.pieces.map(at => network.stops[at])) {
       arms.take_up(grid, piece)
     }

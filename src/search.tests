@@ -15,7 +15,7 @@ pub fn searched_from(start: Node, grid: Grid, arms: Arms) -> Search {
 fn best_route(plan: Str) -> (Cost, Text)? {
   station = site.parse(plan)
   grid = Grid.new(station)
-  arms = Arms.new(grid, station.trays)
+  arms = Arms.existing_only(grid, station.trays)
   search = searched_from(grid.node_at(station.panel), grid, arms)
   ends = search.ends_at(grid.node_at(station.points[0].spot))
   best = try ends.min_by(end => cost_of([end], arms))
@@ -39,7 +39,7 @@ expect best_route("{hall}forbid 50 0 50 100 firewall") is none
 
 test "a search that's cleared has reached nothing" {
   grid = Grid.new(site.parse(hall))
-  var search = searched_from(0, grid, Arms.new(grid, []))
+  var search = searched_from(0, grid, Arms.existing_only(grid, []))
   expect search.new_length_to(1) == 100
   search.clear()
   node = each(0..grid.node_count())
