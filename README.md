@@ -28,6 +28,9 @@ to the east and y to the north. A line that begins with `#` is a comment.
 | `stock elbow COUNT`, `stock tee COUNT` | Fittings that you have. |
 | `saw WIDTH` | What each cut takes from the offcut, from 0 to 100. Give at most one. Without stock, it changes nothing. |
 
+A name takes the rest of its line, stray numbers included, so `point 1 200 300 lamp` is a point called
+`300 lamp` at (1, 200).
+
 Tray is treated as its center line, so draw forbidden areas with the clearance that you need. Lengths
 go to the centers of fittings, and cables have no allowance for drops or slack.
 
@@ -99,12 +102,13 @@ If the layout of all the points doesn't fit, earlier `point` lines matter more. 
 the reachable points in order, and keeps one if the layout of it and those already kept fits. It goes
 through the rest again until a round keeps none. Any other point that the tray then joins to the panel
 gets its cable too. It tries just one layout for each choice of points, so **another layout might connect
-more.**
+more.** Routes take no account of the stock, so a point can wait for elbows though a longer, straight run
+would need none.
 
 Straights are cut longest first. While what remains of one is longer than every piece, the longest piece
 is used whole. The rest comes from the shortest piece that's long enough, and its offcut goes back on
 hand. Without a saw line, cutting loses nothing. Each joint within a straight needs a splice, and splices
-never run out.
+never run out. No splice is counted where new tray goes straight on from existing tray.
 
 ```sh
 out/trayplan <<PLAN | sed -n '/^Cutting list/,$p'
@@ -139,24 +143,6 @@ NOT CONNECTED
 ```
 
 `Short for the whole plan` is how far the layout of all the points exceeds the stock that you listed.
-
-With too little stock, each point that's tried takes a layout of its own. These times are for four cores,
-and one core takes two or three times as long. More forbidden areas take longer.
-
-| Points | On an open floor | Among 40 forbidden areas and 20 trays |
-|-|-|-|
-| 50 | under half a second | under 3 seconds |
-| 200 | under 40 seconds | under 90 seconds |
-
-`stet build && slow/times.py tmp/main` checks those times on 16 plans, and none misses. These are the four
-from REVIEWS.md:
-
-| Plan | Short of | Measured | Promised |
-|-|-|-|-|
-| 50 points, 100 areas | elbows | 2.4 s | a few seconds |
-| 50 points, 40 areas | elbows | 1.0 s | 3 s |
-| 200 points, 40 areas | elbows | 15 s | 90 s |
-| 200 points, open floor | tees | 9 s | 40 s |
 
 ### The saw
 
@@ -217,9 +203,22 @@ When a point is first joined, it takes the route on the grid with:
 Replacements count fittings in the same way, but are accepted only for less new tray. Branches are chosen
 one at a time, so **with several points, another layout may need fewer fittings or less cable.**
 
+## How long it takes
+
 A plan with 200 points, no two in line, takes under a second. One with 750 takes about 5 seconds and
 130 MB. The grid grows with the square of the number of different coordinates, and forbidden areas add
 to those: 200 points among 200 areas take about 2 seconds, and 500 among 500 about 20 seconds and 500 MB.
+
+It takes longer with too little stock, since each point that's tried needs a layout of its own. These
+times are for four cores, and one core takes two or three times as long.
+
+| Points | On an open floor | Among 40 forbidden areas and 20 trays |
+|-|-|-|
+| 50 | under half a second | under 3 seconds |
+| 200 | under 40 seconds | under 90 seconds |
+
+More forbidden areas take longer, so 50 points among 100 areas take a few seconds. To check the times for
+too little stock on your machine, run `stet build && slow/times.py tmp/main`.
 
 ## What's proved, and what's tested
 

@@ -1,5 +1,5 @@
 #!/usr/bin/env python3
-"""Times plans with too little stock against README.md's promises. It needs four idle cores.
+"""Times plans with too little stock against the times in README.md. It needs four idle cores.
 
     stet build && slow/times.py tmp/main
 """
@@ -47,7 +47,7 @@ def is_in_time(name, seconds, plan):
 
 A_FEW_SECONDS = 5
 
-# The four plans in REVIEWS.md.
+# Plans that were once too slow, because a lack of fittings leaves many points to try again.
 cases = [
     ("50 points, 100 areas", A_FEW_SECONDS, crowded_floor(50, 100, stock_of(elbows=10), seed=1)),
     ("50 points, 40 areas", 3, crowded_floor(50, 40, stock_of(elbows=14), seed=3)),
