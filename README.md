@@ -1,9 +1,11 @@
 # trayplan
 
-Plans a short branching network of right-angled cable trays from a supply panel to a station's
-equipment. It keeps out of forbidden areas and reuses existing tray. It prints the layout, the
-straight lengths, elbows and tees needed, and each cable's length. Given your stock, it also says how
-to cut it, and which equipment must wait.
+trayplan is for an electrician who has only the cable tray that came on the last ship. It plans a short
+branching network of right-angled trays from a supply panel to a station's equipment, keeping out of
+forbidden areas and reusing existing tray. It prints the layout, the straight lengths, elbows and tees
+needed, and each cable's length. Given your stock, it also says how to cut it, and which equipment must wait.
+
+Build it, and then run it on a plan:
 
     stet release -o out/trayplan
     out/trayplan examples/station.txt
@@ -94,9 +96,10 @@ Cables
 
 ## Stock
 
-Stock lines add up. With any of them, you have nothing that isn't listed, and no part stands in for
-another. A layout fits if its new tray in all, its elbows and its tees are each within the stock, and
-the saw leaves enough to make every straight.
+Parts are limited only if the plan has stock lines, which add up. You then have nothing that isn't listed,
+no part stands in for another, and the report gains a cutting list and the stock left. A layout fits if its
+new tray in all, its elbows and its tees are each within the stock, and the order of cutting below makes
+every straight.
 
 If the layout of all the points doesn't fit, earlier `point` lines matter more. The planner goes through
 the reachable points in order, and keeps one if the layout of it and those already kept fits. It goes
@@ -148,7 +151,7 @@ NOT CONNECTED
 
 With `saw WIDTH`, each offcut is WIDTH shorter. If no more than WIDTH would be over, the saw takes just
 that, and there's no offcut. A piece that's used whole loses nothing. The loss, the new tray and the tray
-left add up to the stock.
+left add up to the stock. The report mentions the saw only if the plan has a saw line.
 
 ```sh
 out/trayplan <<PLAN | sed -n '/^Cutting list/,$p'
@@ -220,74 +223,69 @@ times are for four cores, and one core takes two or three times as long.
 More forbidden areas take longer, so 50 points among 100 areas take a few seconds. To check the times for
 too little stock on your machine, run `stet build && slow/times.py tmp/main`.
 
-## What's proved, and what's tested
+## What you can rely on
 
-**Proved,** of every layout that the planner returns. The claims are in src/planner.stet,
-src/network.stet, src/improve.stet, src/ration.stet and src/cutting.stet, and src/rules.stet defines
-most of their terms.
-- Each connected point has exactly one route to the panel. The tray and the cables come from one network
-  of right-angled runs, with no loops. Existing tray that isn't in the network may still form loops.
-- The lists of new and reused tray give just that network, with each centimeter once, and the straight
-  lengths add up to its new tray.
-- Just the points on the network get a cable, and each cable is as long as its whole route, shared tray
-  included. The other points are listed without one.
-- New tray stays on the floor, touches no forbidden area, and isn't laid where there's tray already.
-  Tray that's listed as reused exists.
-- Before any branch is replaced, the network has every point that tray could reach, by any right-angled
-  way in whole centimeters.
-- A replacement is accepted only if it uses less new tray. Otherwise the network stays as it was. The
-  saving is the difference between the first network's new tray and the last one's.
-- Stock changes the layout only if the layout of all the points doesn't fit. Then the layout of the kept
-  points fits, if there are any, and a reachable point goes without a cable only if the layout of it and
-  the kept points doesn't.
-- Each straight is made once, from pieces that add up to it. No piece is used twice, and the pieces left
-  are just the unused pieces and offcuts. Each offcut has its true length after sawing.
-- The new tray, the loss to the saw and the tray left add up to the stock. So do the elbows and tees that
-  are listed and left. That the list has the right elbows and tees is only tested.
-- The saw takes at most its width for each straight. So the rack never runs out if you have the new tray's
-  length, plus one saw's width for each straight. With no saw, the totals alone decide whether a layout fits.
-- The layout of all the points fits once you add the fittings that are short and the `tray with sawing`, in
-  pieces of any lengths. That the next run then finds the same layout is only tested.
+These rules are **proved** of every layout that the planner returns.
+
+- **New tray stays where it's allowed.** It's on the floor, touches no forbidden area, and isn't laid where
+  there's tray already. Tray that's listed as reused exists.
+- **Each connected point has exactly one route to the panel** through the listed tray, and its cable is as
+  long as that whole route.
+- **Shared tray is counted once.** The straight lengths add up to just the new tray in the layout.
+- **Every point that tray can reach gets a cable,** unless the layout of it and the kept points doesn't fit
+  your stock.
+- **A branch is replaced only by one that uses less new tray.**
+- **No answer uses more than you have.** Each straight's pieces add up to it, no piece is used twice, and
+  each offcut has its true length after sawing. What's listed, lost to the saw and left adds up to the stock.
+- **Ordering what's short is enough.** The layout of all the points fits once you add the fittings that are
+  short and the `tray with sawing`, in pieces of any lengths.
+
+Two of those also depend on **checks made on every run.** If one fails, the planner stops and prints no
+layout. That every point gets its cable needs the check that no replacement dropped a point. That no answer
+uses more than you have needs the checks that the final cutting list doesn't run out, and that the cables
+of points that weren't kept changed no parts.
 
 The proofs start once the plan has been read, and stop before anything is printed. They don't show that
 the planner always finishes, or never crashes. Nor do they show that it uses the least tray, fittings or
 cable, so a point that waits for stock might be connected by another layout, or another way of cutting.
 
-**Checked on every run.** If a check fails, the planner stops and prints no layout.
-- A replacement never drops a point. The promise that a reachable point gets a cable, if the stock allows,
-  needs this check as well as the proofs.
-- Giving cables to points that weren't kept changes no new tray and no fitting, and the rack doesn't run
-  out in the final cutting list. The promise that no answer uses more than the stock needs these checks
-  as well as the proofs.
-- No new tray touches a forbidden area. That's also proved without this check.
+The rest is **only tested,** on examples and on random sites.
 
-**Only tested**
+- The plan is read as it was written, and the printed map, lists and totals agree with it and each other.
 - The elbows and tees are those that the layout needs, and the straight lengths end at them.
 - The network has no dead end, and each cable takes the shortest way through the new and existing tray.
-- Replacements are found. With one or two points, no layout needs less new tray. With more, no one
-  straight length could be swapped for less.
-- When a point is first joined, no route on the grid beats its own on new tray, then fittings, then cable.
-  So with one point, none beats the layout. No route of a replacement could be swapped for one on the grid
-  with the same new tray and fewer fittings.
-- Earlier points are kept first, on any number of cores, and each other point that the tray joins to the
-  panel gets a cable.
-- The layout that's tried for some points is just what a plan with only their lines gets, and the kept
-  points' layout is the one that's used.
-- Straights are cut in the order given above, from the pieces given there, and their splices are counted.
-- Whether the rack runs out when there's less to spare than the saw might take, and exactly how much the
-  saw adds to a shortage.
-- The printed runs, fittings, parts list, cables, cutting list, loss to the saw, stock left and totals
-  agree with each other and with the plan.
-- Each character of the map shows the tray in the lists, or what the plan has there.
-- A plan is read as it was written, however its lines end.
-- The mistakes that a plan is refused for, the reason that a point isn't connected, the printed list of
-  what's short, the exit codes and the map's scale. These have only examples.
+- Routes are chosen, and replacements are found, as described above. With one or two points, no layout
+  needs less new tray.
+- Points are kept, straights are cut and splices are counted as described above, and the `tray` that's
+  short is exact.
+- Once you have what was short, the next run finds the layout that fits.
 
-| Test | What it checks | On which sites |
+The mistakes that a plan is refused for, the reason that a point isn't connected, the printed list of
+what's short, the exit codes and the map's scale are tested only on examples.
+
+## Working on the code
+
+A change has to pass `stet prove --thorough` and `stet test --thorough --scripts`, and keep the rules in
+NOTES.md. src/main.stet runs the stages below, and each module begins by saying what it's for.
+
+| Stage | Start in src/ at | Then see |
 |-|-|-|
-| src/model.tests, a centimeter at a time | The layout, its fittings and cables, and how short it is | Random ones 14 cm across, on both sides of 0 and at the limits |
-| test/audit.stet | The printed report, but not how short the layout is | Random ones up to thousands of kilometers across, and by the built program, two with 200 points and two with 50 and too little stock, one of them with a saw |
-| test/audit.tests | No point waits once what's printed as short has been added to the stock | Both kinds of random ones, with and without a saw |
-| src/ration.tests, a point at a time | Which points get a cable | Random ones 14 cm across, with about the stock that they need, with and without a saw |
-| src/cutting.tests, a piece at a time | The cutting list, and what's missing if the rack runs out | Random straights and stock, with saws of four widths |
-| src/drawing.tests | The map | Both kinds of random ones |
+| Read the plan, and draw its grid | site.stet | geometry, stock, grid |
+| Plan a layout | planner.stet | network, cables, parts, shape |
+| For that, grow the first network | grow.stet | frontier |
+| Then replace its branches | improve.stet | branches, rejoin, remains, survey, flood |
+| In both, search for routes | search.stet | cost, labels, arms, ends, routes |
+| Keep within the stock | ration.stet | shortage, account, cutting |
+| Print the answer | report.stet | drawing |
+
+The main claims are in planner.stet, network.stet, improve.stet, ration.stet and cutting.stet, and
+rules.stet defines most of their terms. Each module's tests are beside it, and test/reports/ has examples
+of the command's reports, by subject. The random sites are checked in these ways:
+
+- src/model.tests works out sites 14 cm across, a centimeter at a time.
+- The `by_hand` helpers in src/ration.tests and src/cutting.tests keep points and cut pieces one at a time.
+- test/audit.stet checks a printed report on a site of any size, though not how short the layout is.
+  test/large.stet also runs it on the built program's reports, with up to 200 points.
+
+Those, the spec functions and rules.stet may look like copies of the code that they check. Keep them
+separate from it, so that one slip can't change both.
