@@ -145,6 +145,8 @@ fn cut(straight: Rect, edit rack: Rack, saw: SawWidth) -> Cutting {
   while rest > 0 {
     // The whole pieces so far and the rest make up the straight.
     invariant rest >= 0 and tray_in(whole) + rest == straight.length()
+
+    // Each piece that was in the rack is still there, or among the whole pieces.
     invariant every size: Int {
       pieces_of(size, rack.batches) + pieces_of(size, whole) == pieces_of(size, (old rack).batches)
     }
