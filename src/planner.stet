@@ -17,6 +17,10 @@ pub type CableStatus = pulled(Int) | out_of_reach | waiting_for_stock
 pub data Cable { point: Point, status: CableStatus }
 
 pub fn Cable.length(self) -> Int? {
+  // The claims on cables rest on this: each has either its length or a reason for having none.
+  claim (result is none) == (@status is :out_of_reach | :waiting_for_stock)
+  claim if result is some(length) { @status == :pulled(length) }
+
   if @status is :pulled(length) { length } else { none }
 }
 
